@@ -1,0 +1,15 @@
+# Notes
+
+## Open questions about the spec
+- **Is a depth's shift for each eye, or between the eyes?** It's taken to be the whole distance between the two eyes' copies, so that odd shifts are possible. Each eye gets half.
+- **Who assigns the shifts?** The caller does, with one number for each depth. They needn't shrink with distance, though the picture is only comfortable if they do.
+- **What is losing synchronization?** It's taken to mean that a mirror's sensor is silent, or shows a swing that's off the frame clock's pace or beat, or too fast for the columns to be built.
+- **Can a mirror be disturbed partway through a picture?** No. The simulation moves a frame at a time, so a frame is either whole in both eyes or dark in both.
+
+## Rules that must always hold
+1. A sprite is on the same rows for both of my eyes.
+2. Its two copies are apart by exactly the shift that I assigned to its depth.
+3. Nearer sprites cover farther ones, in both eyes.
+4. If either mirror loses synchronization, both of my eyes go dark in that same frame. One eye is never lit alone.
+5. While the mirrors are in step, I see the picture, with every column in its place, however the swing has drifted.
+6. The viewer keeps only two columns for each eye, and builds each one just before its flash.
