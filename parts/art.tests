@@ -1,0 +1,38 @@
+test "a hex digit is a shade, and a dot is clear" {
+  art = Art.parse("0.f\n9A.\n")
+  expect art.width == 3 and art.height == 2
+  expect [art.get(0, 0), art.get(1, 0), art.get(2, 0)] == [some(0), none, some(15)]
+  expect [art.get(0, 1), art.get(1, 1), art.get(2, 1)] == [some(9), some(10), none]
+}
+
+test "empty text is art with no pixels" {
+  art = Art.parse("")
+  expect art.width == 0 and art.height == 0 and art.get(0, 0) is none
+}
+
+expect Art.parse("11\n1") fails :uneven_row(1)
+expect Art.parse("11\n11\n111") fails :uneven_row(2)
+expect Art.parse("111\n11g") fails :bad_pixel(2, 1)
+expect Art.parse("1é") fails :bad_pixel(1, 0)
+expect "{ArtError.bad_pixel(2, 1)}" == "the pixel at (2, 1) isn't a hex digit or a dot"
+
+test "any text is read or refused" (text: Text) {
+  art = Art.parse(text) catch _ { return }
+  expect art.height == text.lines().size
+}
+
+type Side = Int where 0 <= it <= 6
+
+test "art gives back what was drawn, and nothing outside it" (
+  width: Side,
+  height: Side,
+  pixels: [Shade?; 36],
+) {
+  art = Art.draw(width, height, (x, y) => pixels[y * 6 + x])
+  for x in -1..=6 {
+    for y in -1..=6 {
+      is_inside = 0 <= x < width and 0 <= y < height
+      expect art.get(x, y) == if is_inside { pixels[y * 6 + x] } else { none }
+    }
+  }
+}
