@@ -4,6 +4,7 @@
 pub module
 
 import ./parts/art
+import ./parts/layout
 import ./parts/screen
 
 pub const width = screen.width
@@ -13,3 +14,5 @@ pub type Eye = screen.Eye
 pub type Shade = screen.Shade
 pub type Art = art.Art
 pub type ArtError = art.ArtError
+pub type Sprite = layout.Sprite
+pub type UnknownDepth = layout.UnknownDepth

@@ -12,7 +12,11 @@ pub const clear: u8 = 0xff
 //
 // There's a block of clear cells before and after every column. So a block that only partly
 // overlaps the art can be read whole, and the painter never has to clip one.
-pub type Art { pub readonly width: Size, pub readonly height: Size, cells: Frozen<List<u8>> }
+pub type Art {
+  pub readonly width: Size,
+  pub readonly height: Size,
+  internal cells: Frozen<List<u8>>,
+}
 
 // Rows and columns count from 0.
 pub type ArtError = uneven_row(Int) | bad_pixel(Int, Int)
@@ -59,4 +63,7 @@ pub fn Art.get(self, x: Int, y: Int) -> Shade? {
   Shade.of(@cells[column_start(x, @height) + y])
 }
 
-fn column_start(x: Size, height: Size) -> Int { block_rows + x * (height + block_rows) }
+// Where column x begins in the cells of art that has this height.
+internal fn column_start(x: Int, height: Size) -> Int { block_rows + x * column_stride(height) }
+
+internal fn column_stride(height: Size) -> Int { height + block_rows }

@@ -1,0 +1,155 @@
+// Works out where each eye sees each sprite, and paints any one column on demand.
+
+import masks
+import ./art { Art, block_rows, clear, column_start, column_stride }
+import ./screen { Column, Eye, X, height, width }
+
+// Art whose top left corner is at (x, y) before its depth shifts it. Depth 0 is the nearest.
+pub data Sprite { art: Art, x: Int = 0, y: Int = 0, depth: Int = 0 }
+
+// The sprite at this position in the list has a depth that no shift was assigned to.
+pub data UnknownDepth { sprite: Int, depth: Int }
+
+UnknownDepth is Shown {
+  fn text(self) -> Text { "sprite {@sprite} is at depth {@depth}, which has no shift" }
+}
+
+const blocks = height / block_rows
+
+type Block = Int where 0 <= it <= blocks
+
+// A sprite that at least one eye can see. The eyes share everything but its origin.
+type Placed {
+  // The pixel that an eye sees at (x, y) is cells[origins[eye] + x * stride + y].
+  cells: [u8],
+  origins: [Int; 2],
+  stride: Int,
+
+  // The blocks of rows that it touches.
+  first_block: Block,
+  end_block: Block,
+}
+
+// One frame's sprites, indexed by column. It borrows their pixels, and holds none of its own.
+pub type Layout {
+  // In the order that they're painted, which is from far to near.
+  placed: List<Placed>,
+
+  // Each column of each eye has a set of `words` words here, with a bit for each placed sprite that
+  // crosses it. So painting a column spends no time on the sprites that miss it.
+  crossing: List<u64>,
+  words: Size,
+}
+
+// `shifts` has the shift for each depth.
+pub fn Layout.new(sprites: [Sprite], shifts: [Int]) -> Layout fails UnknownDepth {
+  claim fails == sprites.any(sprite => not (0 <= sprite.depth < shifts.size))
+
+  if sprites.find_where(sprite => not (0 <= sprite.depth < shifts.size)) is some(at) {
+    fail UnknownDepth { sprite: at, depth: sprites[at].depth }
+  }
+
+  words = sprites.size.ceil_div(64)
+  var placed = List<Placed>(), crossing = List.filled(2 * width * words, u64(0))
+  for at in far_to_near(sprites) {
+    sprite = sprites[at]
+    (top, bottom) = visible_span(sprite.y, sprite.art.height, height) else continue
+    word = placed.size / 64
+    bit = u64(1) << (placed.size % 64)
+    var origins = [0, 0], is_seen = false
+    for eye in Eye.all {
+      edge = left_edge(sprite.x, shifts[sprite.depth], eye)
+      (first, end) = visible_span(edge, sprite.art.width, width) else continue
+      origins[Int(eye)] = column_start(-Int(edge), sprite.art.height) - sprite.y
+      is_seen = true
+
+      // Only its ends are marked here, and `fill_spans` sets the bits between them.
+      crossing[set_start(eye, first, words) + word] ^= bit
+      if end < width { crossing[set_start(eye, end, words) + word] ^= bit }
+    }
+
+    if not is_seen { continue }
+    placed.push(Placed {
+      cells: sprite.art.cells.value,
+      origins,
+      stride: column_stride(sprite.art.height),
+      first_block: top / block_rows,
+      end_block: bottom.ceil_div(block_rows),
+    })
+  }
+
+  fill_spans(edit crossing, words)
+  Layout { placed, crossing, words }
+}
+
+// Replaces `lights` with column x of an eye's picture.
+pub simd fn Layout.paint(self, eye: Eye, x: X, edit lights: Column) {
+  lights = [0; height]
+  start = set_start(eye, x, @words)
+  for word, bits in @crossing[start..start + @words] {
+    var remaining = bits
+    while remaining != 0 {
+      sprite = @placed[word * 64 + masks.first_set_bit(remaining)]
+      remaining = masks.clear_first_set_bit(remaining)
+      row_zero = sprite.origins[Int(eye)] + x * sprite.stride
+      for block in sprite.first_block..sprite.end_block {
+        top = block * block_rows
+        cells = sprite.cells[row_zero + top..][..block_rows]
+        for k in 0..block_rows {
+          lights[top + k] = if cells[k] == clear { lights[top + k] } else { cells[k] }
+        }
+      }
+    }
+  }
+}
+
+// The column where an eye sees a sprite's left edge. A positive shift moves the left eye's copy to
+// the right, which makes the eyes cross, as they do for something near. It's an i128 so that no
+// position or shift can overflow.
+fn left_edge(x: Int, shift: Int, eye: Eye) -> i128 {
+  match eye {
+    :left => i128(x) + shift - (shift >> 1)
+    :right => i128(x) - (shift >> 1)
+  }
+}
+
+pub proof fn copies_are_one_shift_apart(x: Int, shift: Int) {
+  claim left_edge(x, shift, :left) - left_edge(x, shift, :right) == shift
+
+  // They're centered on x, and the left eye takes an odd column.
+  claim 0 <= left_edge(x, shift, :left) + left_edge(x, shift, :right) - 2 * x <= 1
+}
+
+// Returns the part of start..start + size that's within 0..limit, or none if that's empty.
+fn visible_span(start: i128, size: Size, limit: Size) -> (Size, Size)? {
+  first = max(start, 0)
+  end = min(start + size, limit)
+  if first < end { (Int(first), Int(end)) } else { none }
+}
+
+// Returns the sprites' positions in the list. The sort is stable, so at one depth a later sprite
+// is painted over an earlier one.
+fn far_to_near(sprites: [Sprite]) -> List<Int> {
+  var order = List.filled_by(sprites.size, at => at)
+  order.sort_by_int(at => -sprites[at].depth)
+  order
+}
+
+fn set_start(eye: Eye, x: X, words: Size) -> Int { (Int(eye) * width + x) * words }
+
+// Turns a bit that's set where a sprite starts, and again where it ends, into one that's set in all
+// of its columns.
+simd fn fill_spans(edit crossing: [u64], words: Size) {
+  for eye in Eye.all {
+    for x in 1..width {
+      start = set_start(eye, x, words)
+      toggle(edit crossing[start..start + words], crossing[start - words..start])
+    }
+  }
+}
+
+inline fn toggle(edit bits: [u64], by: [u64]) {
+  require bits.size == by.size
+
+  for at in 0..bits.size { bits[at] ^= by[at] }
+}

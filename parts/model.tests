@@ -1,0 +1,54 @@
+// A plain version of the pictures, written from the spec's words, and scenes to compare it on.
+
+import random
+import ./art { Art }
+import ./layout { Sprite }
+import ./screen { Eye }
+
+// Returns a whole picture, as 384 columns of 224 shades. Each pixel keeps the nearest sprite so
+// far, so nothing is sorted or indexed.
+pub fn plain_picture(sprites: [Sprite], shifts: [Int], eye: Eye) -> List<u8> {
+  var shades = List.filled(384 * 224, u8(0)), depths = List.filled(384 * 224, Int.max_value())
+  for sprite in sprites {
+    shift = shifts[sprite.depth]
+    in_right_eye = i128(sprite.x) - shift.floor_div(2)
+    left = if eye is :left { in_right_eye + shift } else { in_right_eye }
+    for across in 0..sprite.art.width {
+      for down in 0..sprite.art.height {
+        shade = sprite.art.get(across, down) else continue
+        x = left + across
+        y = i128(sprite.y) + down
+        if not (0 <= x < 384 and 0 <= y < 224) { continue }
+        at = Int(x * 224 + y)
+        if sprite.depth <= depths[at] { (shades[at], depths[at]) = (shade, sprite.depth) }
+      }
+    }
+  }
+
+  shades
+}
+
+// Odd, even, zero and negative, and not in order.
+pub const mixed_shifts: List<Int> = [31, 8, 0, 13, -1, -20]
+
+// Sprites with holes and black pixels, which pile up at the screen's middle and over its edges.
+pub fn random_scene(seed: Int, count: Size) -> List<Sprite> {
+  var rng = random.new(seed), sprites = List<Sprite>()
+  for _ in 0..count {
+    salt = rng.below(1000)
+    art = Art.draw(rng.below(24), rng.below(70), (x, y) => {
+      n = (x * 7 + y * 13 + x * y + salt) % 23
+      if n < 16 { u8(n) } else { none }
+    })
+
+    x = rng.below(3) * 192 - 40 + rng.below(60)
+    y = rng.below(3) * 112 - 72 + rng.below(80)
+    sprites.push(Sprite { art, x, y, depth: rng.below(mixed_shifts.size) })
+  }
+
+  sprites
+}
+
+pub fn solid(width: Size, height: Size, shade: u8) -> Art {
+  Art.draw(width, height, (_, _) => shade)
+}
