@@ -1,0 +1,53 @@
+// A simulated mirror and its sensor. This is the truth that the controller never gets to see.
+
+import math { tau }
+import ./screen { X, width }
+import ./timing { Reading, frame_period, mark }
+
+// How a mirror swings. `reach` is the columns from the middle to where it turns, and `period` is
+// the microseconds that it takes to go there and back on both sides.
+pub data Swing { reach: Reach = 300, period: Period = frame_period }
+
+// These go far past what the viewer can follow, and keep every time within the sensor's 32 bits.
+pub type Reach = Int where 0 <= it <= 1_000_000_000
+pub type Period = Int where 1 <= it <= 1_000_000_000
+
+// How late a mirror is for the beat. A whole frame late is on time again.
+pub type Lag = Int where -frame_period / 2 <= it < frame_period / 2
+
+pub data Mirror { swing: Swing = Swing {}, lag: Lag = 0, is_sensor_covered: Bool = false }
+
+// Returns what the sensor reports in this frame, which is nothing if the mirror misses the marks.
+pub fn Mirror.sense(self) -> Reading? {
+  if @is_sensor_covered or @swing.reach <= mark { return none }
+
+  // The time from a mark to the turn beyond it, which is under a quarter of the period.
+  turns = (F64(mark) / F64(@swing.reach)).acos() / tau
+  overshoot = (turns * F64(@swing.period)).round().to_int(0, @swing.period)
+    else panic("an arc cosine is less than a turn")
+  Reading {
+    out: i32(@lag - overshoot),
+    back: i32(@lag + overshoot),
+    across: i32(@lag + @swing.period / 2 - overshoot),
+  }
+}
+
+// Returns the column where the eye sees a flash, or none if that's outside the picture.
+pub fn Mirror.column_at(self, time: i32) -> X? {
+  angle = tau * F64(Int(time) - @lag) / F64(@swing.period)
+  position = F64(@swing.reach) * angle.cos()
+  try (position + F64(width / 2)).floor().to_int(0, width - 1)
+}
+
+// Makes the mirror later by some microseconds, or earlier if they're negative.
+pub fn Mirror.knock(edit self, delay: Int) {
+  half = frame_period / 2
+  @lag = (@lag + delay.floor_mod(frame_period) + half) % frame_period - half
+}
+
+// Moves on to the next frame. A mirror that's too slow or too quick slips against the beat, and its
+// drive then pulls it halfway back.
+pub fn Mirror.advance(edit self) {
+  @knock(@swing.period - frame_period)
+  @lag /= 2
+}

@@ -1,0 +1,21 @@
+// The numbers that the mirrors and their controller are both built to.
+//
+// A time is in microseconds from the frame clock's beat, when a mirror should be turning at the far
+// right. A position is in columns from the middle of the picture. A frame goes like this:
+//
+//            left mark   picture   right mark
+//                |     [         ]     |
+//                                      1 ->  .      the sensor sees the mirror go out,
+//                                      2 <- '       and come back,
+//          .  <- 3                                  and cross the other mark.
+//           '  ->      [ flashes ]                  The lights flash as it returns.
+
+// There are 50 frames a second.
+pub const frame_period = 20_000
+
+// How far the sensor's marks are from the middle. They're outside the picture, so any mirror that
+// the sensor can see swings wide enough to draw all of it.
+pub const mark = 224
+
+// When the sensor saw its mirror pass the marks: 1, 2 and 3 above.
+pub data Reading { out: i32, back: i32, across: i32 }
