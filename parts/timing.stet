@@ -19,3 +19,23 @@ pub const mark = 224
 
 // When the sensor saw its mirror pass the marks: 1, 2 and 3 above.
 pub data Reading { out: i32, back: i32, across: i32 }
+
+// The time that's allowed for building a column, and so the least that there can be between
+// flashes.
+pub const build_time = 8
+
+// How far a mirror may be from the beat, and its period from the frame's, while it's in step.
+pub const max_lag = 500
+pub const max_period_error = 400
+
+// A mirror that takes this long from mark to mark leaves `build_time` between all of its flashes,
+// at any period that's in step.
+pub const min_crossing = 3850
+
+// A reading spans half a swing, since 1 and 3 are at the same point on opposite sides.
+pub fn Reading.half_period(self) -> Int { Int(@across) - @out }
+
+// When the mirror turned, which was halfway between going out and coming back.
+pub fn Reading.lag(self) -> Int { (Int(@out) + @back) / 2 }
+
+pub fn Reading.crossing(self) -> Int { Int(@across) - @back }
