@@ -1,0 +1,37 @@
+// What an eye retains of one sweep. It belongs to the simulated eye, and the viewer never reads it.
+
+import ./screen { Column, Shade, X, Y, height, width }
+
+// The shades are stored a column at a time, as they arrive.
+pub type Picture { shades: List<u8> } where shades.size == width * height
+
+Picture is Equal
+
+pub fn Picture.black() -> Picture {
+  claim result.is_black()
+
+  Picture { shades: List.filled(width * height, u8(0)) }
+}
+
+pub fn Picture.is_black(self) -> Bool { @shades.all(shade => shade == 0) }
+
+pub fn Picture.get(self, x: X, y: Y) -> Shade { @shades[x * height + y] }
+
+// The shades of one column, from the top down.
+pub fn Picture.column(self, x: X) -> [u8] { @shades[x * height..][..height] }
+
+// Returns all the shades a row at a time, which is the order that image files use.
+pub fn Picture.to_rows(self) -> List<u8> {
+  var rows = List.filled(width * height, u8(0))
+  for y in 0..height {
+    for x in 0..width { rows[y * width + x] = @shades[x * height + y] }
+  }
+
+  rows
+}
+
+// Lets a flash fall on column x. If two fall on one column, the eye keeps the brighter shades.
+internal fn Picture.expose(edit self, x: X, lights: Column) {
+  edit column = @shades[x * height..][..height]
+  for y in 0..height { column[y] = max(column[y], lights[y]) }
+}
