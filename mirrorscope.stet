@@ -1,18 +1,38 @@
 // A simulated stereo viewer. Each eye has one column of lights, and a swinging mirror that sweeps
-// it across the view.
+// it across the view. Make a `Viewer`, and give its `show` a list of sprites for each frame.
 
 pub module
 
 import ./parts/art
 import ./parts/layout
+import ./parts/mirror
+import ./parts/picture
 import ./parts/screen
+import ./parts/sync
+import ./parts/viewer
 
-pub const width = screen.width
-pub const height = screen.height
+pub type Viewer = viewer.Viewer
 
-pub type Eye = screen.Eye
-pub type Shade = screen.Shade
+// What goes in.
 pub type Art = art.Art
 pub type ArtError = art.ArtError
+pub type Shade = screen.Shade
 pub type Sprite = layout.Sprite
 pub type UnknownDepth = layout.UnknownDepth
+
+// What comes out.
+pub const width = screen.width
+pub const height = screen.height
+pub type X = screen.X
+pub type Y = screen.Y
+pub type Frame = viewer.Frame
+pub type Picture = picture.Picture
+pub type Status = sync.Status
+pub type Faults = sync.Faults
+pub type Fault = sync.Fault
+
+// What can be done to the mirrors.
+pub type Eye = screen.Eye
+pub type Swing = mirror.Swing
+pub type Reach = mirror.Reach
+pub type Period = mirror.Period

@@ -1,0 +1,146 @@
+import ./parts/model { mixed_shifts, plain_picture, random_scene, solid }
+
+fn shades_of(seen: Picture) -> List<u8> {
+  var shades = List<u8>()
+  for x in 0..width { shades.extend(seen.column(x)) }
+  shades
+}
+
+// The pixels that have this shade, from left to right.
+fn places_of(seen: Picture, shade: u8) -> List<(Int, Int)> {
+  var places = List<(Int, Int)>()
+  for at, found in shades_of(seen) {
+    if found == shade { places.push((at / height, at % height)) }
+  }
+
+  places
+}
+
+// Shows some frames, and returns a letter for each: L if both eyes saw something, and - if neither
+// did.
+fn watch(edit viewer: Viewer, frames: Int) -> Text {
+  var letters = ""
+  for _ in 0..frames {
+    frame = viewer.show([Sprite { art: solid(4, 4, 15), x: 10 }])
+    expect frame.left.is_black() == frame.right.is_black()
+    letters.add(if frame.left.is_black() { "-" } else { "L" })
+  }
+
+  letters
+}
+
+type Shift = Int where -60 <= it <= 60
+type InnerX = Int where 30 <= it <= 350
+
+test "a sprite is on the same rows in both eyes, one shift apart, though the mirrors differ" (
+  x: InnerX,
+  y: Y,
+  shift: Shift,
+) {
+  var viewer = Viewer.new([0, shift])
+  viewer.set_swing(:left, Swing { reach: 230, period: 20_333 })
+  viewer.set_swing(:right, Swing { reach: 380, period: 19_700 })
+  viewer.knock(:right, -450)
+  frame = viewer.show([Sprite { art: Art.parse("f.f\n.ff"), x, y, depth: 1 }])
+
+  in_right = places_of(frame.right, 15)
+  expect in_right.size == if y == height - 1 { 2 } else { 4 }
+  expect in_right[0].1 == y
+  expect places_of(frame.left, 15) == in_right.map(((across, down)) => (across + shift, down))
+}
+
+test "each eye sees a different side of what's behind a near sprite" {
+  var viewer = Viewer.new([2, 0])
+  frame = viewer.show([
+    Sprite { art: Art.parse("fff"), x: 1, depth: 0 },
+    Sprite { art: Art.parse("12345"), x: 0, depth: 1 },
+  ])
+
+  expect frame.status == :lit
+  expect frame.left.to_rows()[..6] == [1, 2, 15, 15, 15, 0]
+  expect frame.right.to_rows()[..6] == [15, 15, 15, 4, 5, 0]
+}
+
+test "a knock on either mirror darkens both eyes until it has settled" {
+  var viewer = Viewer.new([0])
+  expect watch(edit viewer, 1) == "L"
+  viewer.knock(each(Eye.all), each(-2000, 2000))
+  expect watch(edit viewer, 6) == "----LL"
+}
+
+test "both eyes stay dark for as long as either sensor is covered" {
+  var viewer = Viewer.new([0])
+  eye = each(Eye.all)
+  viewer.set_sensor_covered(eye, true)
+  expect watch(edit viewer, 5) == "-----"
+  viewer.set_sensor_covered(eye, false)
+  expect watch(edit viewer, 4) == "--LL"
+}
+
+test "a swing that's too narrow, wide, slow or quick darkens both eyes" {
+  var viewer = Viewer.new([0])
+  viewer.set_swing(
+    each(Eye.all),
+    each(Swing { reach: 200 }, Swing { reach: 400 }, Swing { period: 20_500 }, Swing { period: 1 }),
+  )
+
+  expect watch(edit viewer, 4) == "----"
+}
+
+test "a refused frame takes no time" {
+  var viewer = Viewer.new([0])
+  viewer.knock(:left, 900)
+  expect viewer.show([Sprite { art: solid(1, 1, 1), depth: 1 }]) fails UnknownDepth {
+    sprite: 0,
+    depth: 1,
+  }
+
+  expect viewer.show([]).status == :lost(Faults { left: :off_beat, right: none })
+}
+
+test "each eye's flash times follow its own mirror" {
+  var viewer = Viewer.new([])
+  viewer.knock(:right, 100)
+  expect viewer.flash_times(:left) is some(times) and times[192] == 15_005
+  expect viewer.flash_times(:right) is some(later) and later[192] == 15_105
+  viewer.knock(:right, 1000)
+  expect viewer.flash_times(:right) is none
+}
+
+type SomeReach = Int where 200 <= it <= 420
+type SomePeriod = Int where 19_500 <= it <= 20_500
+type Step = swing(Eye, SomeReach, SomePeriod) | knock(Eye, i16) | cover(Eye, Bool) | wait
+
+test "whatever is done to the mirrors, a frame is exact or black, and the picture comes back" (
+  seed: Int,
+  steps: [Step; 6],
+) {
+  sprites = [Sprite { art: solid(450, 3, 2), x: -30, depth: 5 }] + random_scene(seed, 8)
+  expected =
+    (plain_picture(sprites, mixed_shifts, :left), plain_picture(sprites, mixed_shifts, :right))
+  var viewer = Viewer.new(mixed_shifts)
+  for step in steps {
+    match step {
+      :swing(eye, reach, period) => viewer.set_swing(eye, Swing { reach, period })
+      :knock(eye, delay) => viewer.knock(eye, delay)
+      :cover(eye, is_covered) => viewer.set_sensor_covered(eye, is_covered)
+      :wait => {}
+    }
+
+    frame = viewer.show(sprites)
+    if frame.status is :lit {
+      expect (shades_of(frame.left), shades_of(frame.right)) == expected
+    } else {
+      expect frame.left.is_black() and frame.right.is_black()
+    }
+  }
+
+  for eye in Eye.all {
+    viewer.set_swing(eye, Swing {})
+    viewer.set_sensor_covered(eye, false)
+  }
+
+  for _ in 0..7 { _ = viewer.show([]) }
+  frame = viewer.show(sprites)
+  expect (shades_of(frame.left), shades_of(frame.right)) == expected
+}
