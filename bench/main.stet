@@ -1,0 +1,43 @@
+// Times whole frames. The real viewer would have 20 ms for each.
+
+import random
+import extra/timing
+import ../mirrorscope { Art, Sprite, Swing, Viewer, height, width }
+
+const depths = 32
+
+fn scatter(count: Size, across: Size, down: Size) -> List<Sprite> {
+  art = Art.draw(across, down, (x, y) => if (x + y) % 5 == 0 { none } else { u8((x ^ y) % 16) })
+  var rng = random.new(1)
+  List.filled_by(count, _ => Sprite {
+    art,
+    x: rng.below(width) - across / 2,
+    y: rng.below(height) - down / 2,
+    depth: rng.below(depths),
+  })
+}
+
+fn main() {
+  scenes = [
+    ("no sprites", scatter(0, 0, 0)),
+    ("100 of 32x32", scatter(100, 32, 32)),
+    ("1,000 of 16x16", scatter(1000, 16, 16)),
+    ("32 of 384x224", scatter(32, width, height)),
+    ("100,000 of 8x8", scatter(100_000, 8, 8)),
+  ]
+
+  // The mirrors drift in every frame, so no flash table could be used twice.
+  reaches = timing.inputs(List.filled_by(16, n => 280 + n))
+  var viewer = Viewer.new(List.filled_by(depths, depth => 16 - depth))
+  report = timing.run((edit bench) => {
+    for (name, sprites) in scenes {
+      bench.time(name, reaches, reach => {
+        viewer.set_swing(:left, Swing { reach })
+        viewer.set_swing(:right, Swing { reach: reach + 40 })
+        viewer.show(sprites).left.get(200, 100)
+      })
+    }
+  })
+
+  Console.print(report.text())
+}
