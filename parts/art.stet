@@ -10,8 +10,8 @@ pub const clear: u8 = 0xff
 
 // A rectangle of pixels, each of which is a shade or clear. Copies share their pixels.
 //
-// There's a block of clear cells before and after every column. So a block that only partly
-// overlaps the art can be read whole, and the painter never has to clip one.
+// There's a block of clear cells after every column. So a block that runs past the art's last row
+// can be read whole, and the painter never has to clip one.
 pub type Art {
   pub readonly width: Size,
   pub readonly height: Size,
@@ -64,6 +64,6 @@ pub fn Art.get(self, x: Int, y: Int) -> Shade? {
 }
 
 // Where column x begins in the cells of art that has this height.
-internal fn column_start(x: Int, height: Size) -> Int { block_rows + x * column_stride(height) }
+internal fn column_start(x: Int, height: Size) -> Int { x * column_stride(height) }
 
 internal fn column_stride(height: Size) -> Int { height + block_rows }

@@ -14,20 +14,16 @@ UnknownDepth is Shown {
   fn text(self) -> Text { "sprite {@sprite} is at depth {@depth}, which has no shift" }
 }
 
-const blocks = height / block_rows
-
-type Block = Int where 0 <= it <= blocks
-
 // A sprite that at least one eye can see. The eyes share everything but its origin.
 type Placed {
-  // The pixel that an eye sees at (x, y) is cells[origins[eye] + x * stride + y].
+  // In an eye's column x, its visible pixels begin at cells[origins[eye] + x * stride].
   cells: [u8],
   origins: [Int; 2],
-  stride: Int,
+  stride: Size,
 
-  // The blocks of rows that it touches.
-  first_block: Block,
-  end_block: Block,
+  // Its first visible row, and the blocks of rows that it takes from there.
+  top: u8,
+  blocks: u8,
 }
 
 // One frame's sprites, indexed by column. It borrows their pixels, and holds none of its own.
@@ -60,7 +56,7 @@ pub fn Layout.new(sprites: [Sprite], shifts: [Int]) -> Layout fails UnknownDepth
     for eye in Eye.all {
       edge = left_edge(sprite.x, shifts[sprite.depth], eye)
       (first, end) = visible_span(edge, sprite.art.width, width) else continue
-      origins[Int(eye)] = column_start(-Int(edge), sprite.art.height) - sprite.y
+      origins[Int(eye)] = column_start(-Int(edge), sprite.art.height) + (top - sprite.y)
       is_seen = true
 
       // Only its ends are marked here, and `fill_spans` sets the bits between them.
@@ -73,8 +69,8 @@ pub fn Layout.new(sprites: [Sprite], shifts: [Int]) -> Layout fails UnknownDepth
       cells: sprite.art.cells.value,
       origins,
       stride: column_stride(sprite.art.height),
-      first_block: top / block_rows,
-      end_block: bottom.ceil_div(block_rows),
+      top: u8(top),
+      blocks: u8((bottom - top).ceil_div(block_rows)),
     })
   }
 
@@ -84,23 +80,26 @@ pub fn Layout.new(sprites: [Sprite], shifts: [Int]) -> Layout fails UnknownDepth
 
 // Replaces `lights` with column x of an eye's picture.
 pub simd fn Layout.paint(self, eye: Eye, x: X, edit lights: Column) {
-  lights = [0; height]
+  // A sprite's last block may hang over the bottom.
+  var rows = [u8(0); height + block_rows]
   start = set_start(eye, x, @words)
   for word, bits in @crossing[start..start + @words] {
     var remaining = bits
     while remaining != 0 {
       sprite = @placed[word * 64 + masks.first_set_bit(remaining)]
       remaining = masks.clear_first_set_bit(remaining)
-      row_zero = sprite.origins[Int(eye)] + x * sprite.stride
-      for block in sprite.first_block..sprite.end_block {
-        top = block * block_rows
-        cells = sprite.cells[row_zero + top..][..block_rows]
+      first_cell = sprite.origins[Int(eye)] + x * sprite.stride
+      for block in 0..Int(sprite.blocks) {
+        cells = sprite.cells[first_cell + block * block_rows..][..block_rows]
+        edit under = rows[Int(sprite.top) + block * block_rows..][..block_rows]
         for k in 0..block_rows {
-          lights[top + k] = if cells[k] == clear { lights[top + k] } else { cells[k] }
+          under[k] = if cells[k] == clear { under[k] } else { cells[k] }
         }
       }
     }
   }
+
+  lights.copy_from(rows[..height])
 }
 
 // The column where an eye sees a sprite's left edge. A positive shift moves the left eye's copy to
