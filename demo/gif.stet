@@ -1,11 +1,13 @@
 // Writes a looping animated GIF, so that the demo's pictures can be opened in any browser.
 
-// The red, green and blue of each of 256 colors.
-pub type Palette = [[u8; 3]; 256]
+// Red, green and blue.
+pub type Color = [u8; 3]
 
 pub type Gif { width: u16, height: u16, bytes: List<u8> }
 
-pub fn Gif.new(width: u16, height: u16, palette: Palette) -> Gif {
+pub fn Gif.new(width: u16, height: u16, palette: [Color]) -> Gif {
+  require palette.size == 256
+
   var bytes = copy "GIF89a".bytes
   bytes.put_le16(width)
   bytes.put_le16(height)

@@ -1,20 +1,20 @@
 // Films an aquarium through the viewer, while one mirror drifts and the other gets knocked. It
 // saves three GIFs in the current folder.
 
-import arrays
 import io
 import ./aquarium
-import ./gif { Gif, Palette }
+import ./gif { Color, Gif }
 import ../mirrorscope { Frame, Picture, Status, Swing, Viewer, height, width }
 
 const knock_frame = 130
 
 // A pixel holds the left eye's shade and the right eye's, which are shown as red and cyan.
-const red_and_cyan: Palette =
-  arrays.filled_by(n => [u8(n / 16 * 17), u8(n % 16 * 17), u8(n % 16 * 17)])
+const red_and_cyan: List<Color> =
+  List.filled_by(256, n => [u8(n / 16 * 17), u8(n % 16 * 17), u8(n % 16 * 17)])
 
 // Only the first 16 are used.
-const amber: Palette = arrays.filled_by(n => [u8(n % 16 * 17), u8(n % 16 * 12), u8(n % 16 * 4)])
+const amber: List<Color> =
+  List.filled_by(256, n => [u8(n % 16 * 17), u8(n % 16 * 12), u8(n % 16 * 4)])
 
 fn overlaid(frame: Frame) -> List<u8> {
   var pixels = frame.right.to_rows()

@@ -1,10 +1,11 @@
-import arrays
 import ./model { mixed_shifts, plain_picture, random_scene }
 
 test "a sweep flashes each column once at its time, and is left with only the last two" {
   eye = each(Eye.all)
   sprites = random_scene(7, 80)
-  times: FlashTable = arrays.filled_by(x => i32(1000 + 10 * x))
+  var times = [i32(0); width]
+  for x in 0..width { times[x] = i32(1000 + 10 * x) }
+
   var scanner = Scanner.new(eye), flashed_at = List<i32>(), flashed = List<u8>()
   scanner.sweep(Layout.new(sprites, mixed_shifts), times, (time, lights) => {
     flashed_at.push(time)
