@@ -2,7 +2,7 @@
 
 import masks
 import ./art { Art, block_rows, clear, column_start, column_stride }
-import ./screen { Column, Eye, X, height, width }
+import ./screen { Eye, X, height, width }
 
 // Art whose top left corner is at (x, y) before its depth shifts it. Depth 0 is the nearest.
 pub data Sprite { art: Art, x: Int = 0, y: Int = 0, depth: Int = 0 }
@@ -13,6 +13,9 @@ pub data UnknownDepth { sprite: Int, depth: Int }
 UnknownDepth is Shown {
   fn text(self) -> Text { "sprite {@sprite} is at depth {@depth}, which has no shift" }
 }
+
+// The shade of each light from the top down, and then room for a block that hangs over the bottom.
+pub type Column = [u8; height + block_rows]
 
 // A sprite that at least one eye can see. The eyes share everything but its origin.
 type Placed {
@@ -80,8 +83,7 @@ pub fn Layout.new(sprites: [Sprite], shifts: [Int]) -> Layout fails UnknownDepth
 
 // Replaces `lights` with column x of an eye's picture.
 pub simd fn Layout.paint(self, eye: Eye, x: X, edit lights: Column) {
-  // A sprite's last block may hang over the bottom.
-  var rows = [u8(0); height + block_rows]
+  lights.fill(0)
   start = set_start(eye, x, @words)
   for word, bits in @crossing[start..start + @words] {
     var remaining = bits
@@ -91,15 +93,13 @@ pub simd fn Layout.paint(self, eye: Eye, x: X, edit lights: Column) {
       first_cell = sprite.origins[Int(eye)] + x * sprite.stride
       for block in 0..Int(sprite.blocks) {
         cells = sprite.cells[first_cell + block * block_rows..][..block_rows]
-        edit under = rows[Int(sprite.top) + block * block_rows..][..block_rows]
+        edit under = lights[Int(sprite.top) + block * block_rows..][..block_rows]
         for k in 0..block_rows {
           under[k] = if cells[k] == clear { under[k] } else { cells[k] }
         }
       }
     }
   }
-
-  lights.copy_from(rows[..height])
 }
 
 // The column where an eye sees a sprite's left edge. A positive shift moves the left eye's copy to

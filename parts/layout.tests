@@ -3,12 +3,12 @@ import ./model { mixed_shifts, plain_picture, random_scene, solid }
 // Returns the first column that differs from the plain version's.
 fn first_difference(sprites: [Sprite], shifts: [Int]) -> (Eye, Int)? {
   layout = Layout.new(sprites, shifts)
-  var lights = [u8(9); height]
+  var lights = [u8(9); height + block_rows]
   for eye in Eye.all {
     expected = plain_picture(sprites, shifts, eye)
     for x in 0..width {
       layout.paint(eye, x, edit lights)
-      if lights[..] != expected[x * height..][..height] { return (eye, x) }
+      if lights[..height] != expected[x * height..][..height] { return (eye, x) }
     }
   }
 
@@ -16,7 +16,7 @@ fn first_difference(sprites: [Sprite], shifts: [Int]) -> (Eye, Int)? {
 }
 
 fn shade_at(sprites: [Sprite], shifts: [Int], eye: Eye, x: X, y: Int) -> u8 {
-  var lights = [u8(0); height]
+  var lights = [u8(0); height + block_rows]
   Layout.new(sprites, shifts).paint(eye, x, edit lights)
   lights[y]
 }

@@ -1,6 +1,6 @@
 // What an eye retains of one sweep. It belongs to the simulated eye, and the viewer never reads it.
 
-import ./screen { Column, Shade, X, Y, height, width }
+import ./screen { Shade, X, Y, height, width }
 
 // The shades are stored a column at a time, as they arrive.
 pub type Picture { shades: List<u8> } where shades.size == width * height
@@ -31,7 +31,9 @@ pub fn Picture.to_rows(self) -> List<u8> {
 }
 
 // Lets a flash fall on column x. If two fall on one column, the eye keeps the brighter shades.
-internal fn Picture.expose(edit self, x: X, lights: Column) {
+internal fn Picture.expose(edit self, x: X, lights: [u8]) {
+  require lights.size == height
+
   edit column = @shades[x * height..][..height]
   for y in 0..height { column[y] = max(column[y], lights[y]) }
 }

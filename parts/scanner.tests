@@ -14,5 +14,6 @@ test "a sweep flashes each column once at its time, and is left with only the la
 
   expect flashed_at[..] == times[..]
   expect flashed == plain_picture(sprites, mixed_shifts, eye)
-  expect concat([scanner.columns[0], scanner.columns[1]])[..] == flashed[382 * height..]
+  expect concat([scanner.columns[0][..height], scanner.columns[1][..height]])[..]
+    == flashed[382 * height..]
 }

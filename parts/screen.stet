@@ -12,7 +12,4 @@ pub type Y = Int where 0 <= it < height
 // How bright a light is, from off to full.
 pub type Shade = u8 where it <= 15
 
-// The shade of each light, from the top down.
-pub type Column = [u8; height]
-
 pub type Eye = left | right
