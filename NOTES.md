@@ -13,3 +13,15 @@
 4. If either mirror loses synchronization, both of my eyes go dark in that same frame. One eye is never lit alone.
 5. While the mirrors are in step, I see the picture, with every column in its place, however the swing has drifted.
 6. The viewer keeps only two columns for each eye, and builds each one just before its flash.
+
+## Other rules
+- At one depth, a later sprite in the list covers an earlier one.
+- Shade 0 is black, and covers what's behind it. Only a clear pixel doesn't.
+- The left eye sees a sprite at x plus half its shift, rounded up. The right eye sees it at x minus half, rounded down.
+- A sprite may be anywhere, and is clipped at the screen's edges for each eye separately. Its depth needs a shift even if it's out of sight.
+- A new viewer is already in step, so its first frame is lit.
+- A mirror whose period is off slips by that much in each frame, before its drive halves the lag. So it settles about that far from the beat.
+- A lag is measured to the nearest beat, so a knock of a whole frame changes nothing.
+- A mirror with several faults is reported with the first in README.md's table.
+- Building a column takes 8 simulated microseconds, however many sprites cross it. No sprite is ever dropped.
+- A swing's reach is from 0 to 1,000,000,000 and its period from 1 to 1,000,000,000, so that times fit the sensor's 32 bits.
