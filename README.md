@@ -62,7 +62,7 @@ It films an aquarium while one mirror drifts and the other gets knocked, and sav
 - **pair.gif** has the two flat pictures side by side.
 
 ## Speed
-bench/main.stet times whole frames, with both eyes and the simulated mirrors. On one core of a Xeon, a frame takes about 0.07 ms with 100 sprites of 32 by 32, 0.3 ms with 1,000 of 16 by 16, and 50 ms with 100,000 of 8 by 8.
+bench/main.stet times whole frames, with both eyes and the simulated mirrors. On one core of a Xeon, a frame takes about 0.07 ms with 100 sprites of 32 by 32, 0.3 ms with 1,000 of 16 by 16, and 35 ms with 100,000 of 8 by 8.
 
 ## What's proved
 These cover the calls that return. That none panics is only tested.
