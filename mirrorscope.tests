@@ -87,6 +87,45 @@ test "a swing that's too narrow, wide, slow or quick darkens both eyes" {
   expect watch(edit viewer, 4) == "----"
 }
 
+// The status of a frame in which only this eye's mirror has a fault.
+fn lost_by(eye: Eye, fault: Fault) -> Status {
+  match eye {
+    :left => :lost(Faults { left: fault, right: none })
+    :right => :lost(Faults { left: none, right: fault })
+  }
+}
+
+test "what's done to a mirror is blamed on that mirror" {
+  eye = each(Eye.all)
+  var slowed = Viewer.new([]), covered = Viewer.new([]), widened = Viewer.new([])
+  slowed.set_swing(eye, Swing { period: 21_000 })
+  covered.set_sensor_covered(eye, true)
+  widened.set_swing(eye, Swing { reach: 400 })
+  expect slowed.show([]).status == lost_by(eye, :off_pace)
+  expect covered.show([]).status == lost_by(eye, :no_signal)
+  expect widened.show([]).status == lost_by(eye, :too_fast)
+}
+
+test "knocks add up, and neither a new swing nor the sensor's cover undoes them" {
+  eye = each(Eye.all)
+  var viewer = Viewer.new([])
+  viewer.knock(eye, 300)
+  viewer.knock(eye, 300)
+  viewer.set_swing(eye, Swing { reach: 310 })
+  viewer.set_sensor_covered(eye, false)
+  expect viewer.show([]).status == lost_by(eye, :off_beat)
+}
+
+test "a mirror works its way back to the beat while the picture is lit" {
+  eye = each(Eye.all)
+  var viewer = Viewer.new([])
+  viewer.knock(eye, 400)
+  for lag in [400, 200, 100, 50] {
+    expect viewer.flash_times(eye) is some(times) and times[192] == 15_005 + lag
+    expect viewer.show([]).status == :lit
+  }
+}
+
 test "a refused frame takes no time" {
   var viewer = Viewer.new([0])
   viewer.knock(:left, 900)

@@ -41,6 +41,8 @@ pub fn Mirror.column_at(self, time: i32) -> X? {
 
 // Makes the mirror later by some microseconds, or earlier if they're negative.
 pub fn Mirror.knock(edit self, delay: Int) {
+  claim @is_knocked_from(old self, delay)
+
   half = frame_period / 2
   @lag = (@lag + delay.floor_mod(frame_period) + half) % frame_period - half
 }
@@ -48,6 +50,25 @@ pub fn Mirror.knock(edit self, delay: Int) {
 // Moves on to the next frame. A mirror that's too slow or too quick slips against the beat, and its
 // drive then pulls it halfway back.
 pub fn Mirror.advance(edit self) {
+  claim @is_a_frame_after(old self)
+
   @knock(@swing.period - frame_period)
   @lag /= 2
+}
+
+// The delay has been added to the lag that it had, and nothing else has changed.
+pub spec fn Mirror.is_knocked_from(self, before: Mirror, delay: Int) -> Bool {
+  self == Mirror { ..before, lag: @lag } and @lag == from_nearest_beat(before.lag + delay)
+}
+
+// It has slipped by its period's error and then halved its lag, and nothing else has changed.
+pub spec fn Mirror.is_a_frame_after(self, before: Mirror) -> Bool {
+  slipped = from_nearest_beat(before.lag + before.swing.period - 20_000)
+  self == Mirror { ..before, lag: @lag } and @lag == slipped / 2
+}
+
+spec fn from_nearest_beat(time: Int) -> Int {
+  claim -10_000 <= result < 10_000 and (time - result) % 20_000 == 0
+
+  (time + 10_000).floor_mod(20_000) - 10_000
 }

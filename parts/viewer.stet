@@ -18,6 +18,13 @@ pub type Viewer { shifts: List<Int>, mirrors: [Mirror; 2], scanners: [Scanner; 2
 // `shifts` has a number for each depth, nearest first: how many columns further right the left eye
 // sees a sprite than the right eye does. The mirrors are already swinging in step.
 pub fn Viewer.new(take shifts: List<Int>) -> Viewer {
+  claim result.shifts == old shifts and result.lock.frames_to_wait == 0
+  claim every actual in result.mirrors {
+    actual.swing == Swing { reach: 300, period: 20_000 }
+      and actual.lag == 0
+      and not actual.is_sensor_covered
+  }
+
   Viewer {
     shifts,
     mirrors: [Mirror {}, Mirror {}],
@@ -45,12 +52,26 @@ pub fn Viewer.show(edit self, sprites: [Sprite]) -> Frame fails UnknownDepth {
     may_be_blamed(old @mirrors[0], faults.left) and may_be_blamed(old @mirrors[1], faults.right)
   }
 
-  // It's never dark without a reason.
+  // It's never lost without a reason.
   claim if succeeds and result.status is :lost(faults) {
     faults.left is not none or faults.right is not none
   }
 
-  claim if succeeds and result.status is :relocking { old @lock.frames_to_wait > 0 }
+  // After a lost frame, it waits for two good ones.
+  claim if succeeds {
+    match result.status {
+      :lost(_) => @lock.frames_to_wait == 2
+      :relocking => @lock.frames_to_wait == old @lock.frames_to_wait - 1
+      :lit => @lock.frames_to_wait == 0 and old @lock.frames_to_wait == 0
+    }
+  }
+
+  // Both mirrors move on, whether or not the frame is lit.
+  claim if succeeds {
+    @mirrors[0].is_a_frame_after(old @mirrors[0]) and @mirrors[1].is_a_frame_after(old @mirrors[1])
+  }
+
+  claim @shifts == old @shifts
 
   scene = Layout.new(sprites, @shifts)
   left = @mirrors[0].sense()
@@ -84,13 +105,26 @@ fn sweep(
 }
 
 // Changes how a mirror swings, from the next frame on.
-pub fn Viewer.set_swing(edit self, eye: Eye, swing: Swing) { @mirrors[Int(eye)].swing = swing }
+pub fn Viewer.set_swing(edit self, eye: Eye, swing: Swing) {
+  claim @mirror_of(eye) == Mirror { ..(old self).mirror_of(eye), swing }
+  claim @differs_only_in_mirror(old self, eye)
+
+  @mirrors[Int(eye)].swing = swing
+}
 
 // Makes a mirror late by some microseconds, or early if they're negative. It then works its way
 // back to the beat.
-pub fn Viewer.knock(edit self, eye: Eye, delay: Int) { @mirrors[Int(eye)].knock(delay) }
+pub fn Viewer.knock(edit self, eye: Eye, delay: Int) {
+  claim @mirror_of(eye).is_knocked_from((old self).mirror_of(eye), delay)
+  claim @differs_only_in_mirror(old self, eye)
+
+  @mirrors[Int(eye)].knock(delay)
+}
 
 pub fn Viewer.set_sensor_covered(edit self, eye: Eye, is_covered: Bool) {
+  claim @mirror_of(eye) == Mirror { ..(old self).mirror_of(eye), is_sensor_covered: is_covered }
+  claim @differs_only_in_mirror(old self, eye)
+
   @mirrors[Int(eye)].is_sensor_covered = is_covered
 }
 
@@ -99,6 +133,16 @@ pub fn Viewer.set_sensor_covered(edit self, eye: Eye, is_covered: Bool) {
 pub fn Viewer.flash_times(self, eye: Eye) -> [i32; width]? {
   reading = try @mirrors[Int(eye)].sense()
   if fault_in(reading) is none { flash_table(reading) } else { none }
+}
+
+spec fn Viewer.mirror_of(self, eye: Eye) -> Mirror {
+  if eye is :left { @mirrors[0] } else { @mirrors[1] }
+}
+
+spec fn Viewer.differs_only_in_mirror(self, before: Viewer, eye: Eye) -> Bool {
+  other = if eye is :left { Eye.right } else { Eye.left }
+  @mirror_of(other) == before.mirror_of(other)
+    and identical(self, Viewer { ..before, mirrors: @mirrors })
 }
 
 // The limits are written out here as README.md gives them, so that a slip in the controller's own
@@ -111,12 +155,13 @@ spec fn is_astray(actual: Mirror) -> Bool {
   is_hidden(actual) or is_off_pace(actual) or is_off_beat(actual)
 }
 
-// Whether a swing is too fast depends on trigonometry, which is left to the tests.
+// A mirror is blamed for the first fault that it has. Whether a swing is too fast depends on
+// trigonometry, which is left to the tests.
 spec fn may_be_blamed(actual: Mirror, fault: Fault?) -> Bool {
   match fault {
     some(:no_signal) => is_hidden(actual)
-    some(:off_pace) => is_off_pace(actual)
-    some(:off_beat) => is_off_beat(actual)
+    some(:off_pace) => is_off_pace(actual) and not is_hidden(actual)
+    some(:off_beat) => is_off_beat(actual) and not is_hidden(actual) and not is_off_pace(actual)
     some(:too_fast) | none => not is_astray(actual)
   }
 }
