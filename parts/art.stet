@@ -15,8 +15,13 @@ pub const clear: u8 = 0xff
 pub type Art {
   pub readonly width: Size,
   pub readonly height: Size,
-  internal cells: Frozen<List<u8>>,
+  internal readonly cells: Frozen<List<u8>>,
 }
+  claim @cells.size == cell_index(@width, 0, @height)
+  claim every cell in @cells.value { cell <= 15 or cell == clear }
+  claim every x in 0..@width {
+    every y in @height..@height + block_rows { @cell(x, y) == clear }
+  }
 
 // Rows and columns count from 0.
 pub type ArtError = uneven_row(Int) | bad_pixel(Int, Int)
@@ -32,9 +37,34 @@ ArtError is Shown {
 
 // Asks `pixel` for the shade at each x and y. None is clear.
 pub fn Art.draw(width: Size, height: Size, pixel: fn(Int, Int) -> Shade?) -> Art {
+  claim result.width == width and result.height == height
+  claim every x in 0..width {
+    every y in 0..height { result.pixel(x, y) == pixel(x, y) }
+  }
+
   var cells = List.filled(column_start(width, height), clear)
   for x in 0..width {
+    invariant cells.size == cell_index(width, 0, height)
+    invariant every at in cell_index(x, 0, height)..cells.size { cells[at] == clear }
+    invariant every done in 0..x {
+      every y in 0..height {
+        cells[cell_index(done, y, height)] == (pixel(done, y) else clear)
+      }
+    }
+
     for y in 0..height {
+      invariant cells.size == cell_index(width, 0, height)
+      invariant every at in cell_index(x, y, height)..cells.size { cells[at] == clear }
+      invariant every row in 0..y {
+        cells[cell_index(x, row, height)] == (pixel(x, row) else clear)
+      }
+
+      invariant every done in 0..x {
+        every row in 0..height {
+          cells[cell_index(done, row, height)] == (pixel(done, row) else clear)
+        }
+      }
+
       if pixel(x, y) is some(shade) { cells[column_start(x, height) + y] = shade }
     }
   }
@@ -44,6 +74,12 @@ pub fn Art.draw(width: Size, height: Size, pixel: fn(Int, Int) -> Shade?) -> Art
 
 // Reads one line for each row. A hex digit is a shade, and a dot is clear.
 pub fn Art.parse(text: Str) -> Art fails ArtError {
+  claim if succeeds {
+    result.height == text.lines().size and every y, row in text.lines() {
+      row.size == result.width and every x, c in row.bytes { result.pixel(x, y) == c.to_digit(16) }
+    }
+  }
+
   rows = text.lines()
   width = rows.first()?.size else 0
   for y, row in rows {
@@ -59,6 +95,8 @@ pub fn Art.parse(text: Str) -> Art fails ArtError {
 
 // Returns none for a pixel that's clear, or outside the art.
 pub fn Art.get(self, x: Int, y: Int) -> Shade? {
+  claim result == @pixel(x, y)
+
   if not (0 <= x < @width and 0 <= y < @height) { return none }
   Shade.of(@cells[column_start(x, @height) + y])
 }
@@ -67,3 +105,14 @@ pub fn Art.get(self, x: Int, y: Int) -> Shade? {
 internal fn column_start(x: Int, height: Size) -> Int { x * column_stride(height) }
 
 internal fn column_stride(height: Size) -> Int { height + block_rows }
+
+// What `get` returns, for any x and y, even those that don't fit in an Int.
+pub spec fn Art.pixel(self, x: Int, y: Int) -> Shade? {
+  if 0 <= x < @width and 0 <= y < @height and @cell(x, y) <= 15 { @cell(x, y) } else { none }
+}
+
+internal spec fn Art.cell(self, x: Int, y: Int) -> u8 {
+  @cells.get(cell_index(x, y, @height)) else clear
+}
+
+internal spec fn cell_index(x: Int, y: Int, height: Int) -> Int { x * (height + block_rows) + y }
