@@ -2,6 +2,7 @@
 
 import masks
 import ./art { Art, block_rows, clear, column_start, column_stride }
+import ./rules { covers, edge_seen }
 import ./screen { Eye, X, height, width }
 
 // Art whose top left corner is at (x, y) before its depth shifts it. Depth 0 is the nearest.
@@ -106,6 +107,8 @@ pub simd fn Layout.paint(self, eye: Eye, x: X, edit lights: Column) {
 // the right, which makes the eyes cross, as they do for something near. It's an i128 so that no
 // position or shift can overflow.
 fn left_edge(x: Int, shift: Int, eye: Eye) -> i128 {
+  claim result == edge_seen(x, shift, eye)
+
   match eye {
     :left => i128(x) + shift - (shift >> 1)
     :right => i128(x) - (shift >> 1)
@@ -129,9 +132,37 @@ fn visible_span(start: i128, size: Size, limit: Size) -> (Size, Size)? {
 // Returns the sprites' positions in the list. The sort is stable, so at one depth a later sprite
 // is painted over an earlier one.
 fn far_to_near(sprites: [Sprite]) -> List<Int> {
+  proved require every sprite in sprites { sprite.depth >= 0 }
+  claim is_far_to_near(sprites, result)
+
   var order = List.filled_by(sprites.size, at => at)
+  spec listed = order
   order.sort_by_int(at => -sprites[at].depth)
+  prove every at in order { 0 <= at < sprites.size }
+  prove every at in 0..sprites.size { listed[at] == at and order.has(at) }
+  prove every later in 0..order.size {
+    every earlier in 0..later { sprites[order[later]].depth <= sprites[order[earlier]].depth }
+  }
+
+  prove every later in 0..order.size {
+    every earlier in 0..later {
+      if sprites[order[later]].depth == sprites[order[earlier]].depth {
+        order[earlier] < order[later]
+      }
+    }
+  }
+
   order
+}
+
+// The order has every sprite once, and each covers all that come before it.
+spec fn is_far_to_near(sprites: [Sprite], order: [Int]) -> Bool {
+  order.size == sprites.size
+    and (every at in order { 0 <= at < sprites.size })
+    and (every at in 0..sprites.size { order.has(at) })
+    and every later in 0..order.size {
+      every earlier in 0..later { covers(sprites, order[later], order[earlier]) }
+    }
 }
 
 fn set_start(eye: Eye, x: X, words: Size) -> Int { (Int(eye) * width + x) * words }

@@ -35,6 +35,19 @@ test "a near sprite covers a far one, except where it's clear" {
   expect [0, 1, 2].map(x => shade_at(sprites, [0, 0], eye, x, 0)) == [15, 0, 5]
 }
 
+test "each of many depths covers the next, in whichever order they're listed" {
+  // Column x has the sprites at depths x and x + 1.
+  stride = each(1, 7, 299)
+  sprites = List.filled_by(300, n => {
+    depth = n * stride % 300
+    Sprite { art: solid(2, 1, u8(1 + depth % 15)), x: depth - 1, depth }
+  })
+
+  shifts = List.filled(300, 0)
+  expect shade_at(sprites, shifts, :left, 255, 0) == 1
+  expect first_difference(sprites, shifts) is none
+}
+
 test "at one depth, the later sprite is on top" {
   sprites = [Sprite { art: solid(1, 1, 9) }, Sprite { art: solid(1, 1, 3) }]
   expect shade_at(sprites, [0], each(Eye.all), 0, 0) == 3
