@@ -18,12 +18,16 @@ UnknownDepth is Shown {
 // The shade of each light from the top down, and then room for a block that hangs over the bottom.
 pub type Column = [u8; height + block_rows]
 
-// A sprite that at least one eye can see. The eyes share everything but its origin.
+// The columns first..end of one eye, which may be none.
+type Span { first: u16 = 0, end: u16 = 0 } where first < width and first <= end <= width
+
+// A sprite that at least one eye can see. The eyes share everything but its origin and its span.
 type Placed {
   // In an eye's column x, its visible pixels begin at cells[origins[eye] + x * stride].
   cells: [u8],
   origins: [Int; 2],
   stride: Size,
+  spans: [Span; 2],
 
   // Its first visible row, and the blocks of rows that it takes from there.
   top: u8,
@@ -49,37 +53,64 @@ pub fn Layout.new(sprites: [Sprite], shifts: [Int]) -> Layout fails UnknownDepth
     fail UnknownDepth { sprite: at, depth: sprites[at].depth }
   }
 
-  words = sprites.size.ceil_div(64)
-  var placed = List<Placed>(), crossing = List.filled(2 * width * words, u64(0))
+  placed = place_all(sprites, shifts)
+  words = placed.size.ceil_div(64)
+  crossing = crossing_sets(placed, words)
+  Layout { placed, crossing, words }
+}
+
+// Returns the sprites that can be seen, from far to near.
+fn place_all(sprites: [Sprite], shifts: [Int]) -> List<Placed> {
+  proved require every sprite in sprites { 0 <= sprite.depth < shifts.size }
+
+  var placed = List<Placed>()
   for at in far_to_near(sprites) {
-    sprite = sprites[at]
-    (top, bottom) = visible_span(sprite.y, sprite.art.height, height) else continue
-    word = placed.size / 64
-    bit = u64(1) << (placed.size % 64)
-    var origins = [0, 0], is_seen = false
+    if place(sprites[at], shifts) is some(seen) { placed.push(seen) }
+  }
+
+  placed
+}
+
+// Returns none if neither eye can see the sprite.
+inline fn place(sprite: Sprite, shifts: [Int]) -> Placed? {
+  (top, bottom) = try visible_span(sprite.y, sprite.art.height, height)
+  var origins = [0, 0], spans = [Span {}, Span {}], is_seen = false
+  for eye in Eye.all {
+    edge = left_edge(sprite.x, shifts[sprite.depth], eye)
+    (first, end) = visible_span(edge, sprite.art.width, width) else continue
+    origins[Int(eye)] = column_start(-Int(edge), sprite.art.height) + (top - sprite.y)
+    spans[Int(eye)] = Span { first: u16(first), end: u16(end) }
+    is_seen = true
+  }
+
+  if not is_seen { return none }
+  Placed {
+    cells: sprite.art.cells.value,
+    origins,
+    stride: column_stride(sprite.art.height),
+    spans,
+    top: u8(top),
+    blocks: u8((bottom - top).ceil_div(block_rows)),
+  }
+}
+
+fn crossing_sets(placed: [Placed], words: Size) -> List<u64> {
+  // Only a span's ends are marked here, and `fill_spans` sets the bits between them.
+  var crossing = List.filled(2 * width * words, u64(0))
+  for at, sprite in placed {
     for eye in Eye.all {
-      edge = left_edge(sprite.x, shifts[sprite.depth], eye)
-      (first, end) = visible_span(edge, sprite.art.width, width) else continue
-      origins[Int(eye)] = column_start(-Int(edge), sprite.art.height) + (top - sprite.y)
-      is_seen = true
-
-      // Only its ends are marked here, and `fill_spans` sets the bits between them.
-      crossing[set_start(eye, first, words) + word] ^= bit
-      if end < width { crossing[set_start(eye, end, words) + word] ^= bit }
+      span = sprite.spans[Int(eye)]
+      flip(edit crossing, words, eye, span.first, at)
+      if span.end < width { flip(edit crossing, words, eye, span.end, at) }
     }
-
-    if not is_seen { continue }
-    placed.push(Placed {
-      cells: sprite.art.cells.value,
-      origins,
-      stride: column_stride(sprite.art.height),
-      top: u8(top),
-      blocks: u8((bottom - top).ceil_div(block_rows)),
-    })
   }
 
   fill_spans(edit crossing, words)
-  Layout { placed, crossing, words }
+  crossing
+}
+
+inline fn flip(edit crossing: [u64], words: Size, eye: Eye, x: X, at: Size) {
+  crossing[set_start(eye, x, words) + at / 64] ^= u64(1) << (at % 64)
 }
 
 // Replaces `lights` with column x of an eye's picture.
