@@ -2,6 +2,7 @@
 
 import masks
 import ./art { Art, block_rows, clear, column_start, column_stride }
+import ./column_sets { ColumnSets }
 import ./rules { covers, edge_seen }
 import ./screen { Eye, X, height, width }
 
@@ -39,11 +40,11 @@ pub type Layout {
   // In the order that they're painted, which is from far to near.
   placed: List<Placed>,
 
-  // Each column of each eye has a set of `words` words here, with a bit for each placed sprite that
-  // crosses it. So painting a column spends no time on the sprites that miss it.
-  crossing: List<u64>,
-  words: Size,
+  // The placed sprites that cross each column, so that painting spends no time on those that miss
+  // it.
+  crossing: ColumnSets,
 }
+  claim is_index_of(@crossing, @placed)
 
 // `shifts` has the shift for each depth.
 pub fn Layout.new(sprites: [Sprite], shifts: [Int]) -> Layout fails UnknownDepth {
@@ -54,9 +55,8 @@ pub fn Layout.new(sprites: [Sprite], shifts: [Int]) -> Layout fails UnknownDepth
   }
 
   placed = place_all(sprites, shifts)
-  words = placed.size.ceil_div(64)
-  crossing = crossing_sets(placed, words)
-  Layout { placed, crossing, words }
+  crossing = crossing_sets(placed)
+  Layout { placed, crossing }
 }
 
 // Returns the sprites that can be seen, from far to near.
@@ -94,30 +94,65 @@ inline fn place(sprite: Sprite, shifts: [Int]) -> Placed? {
   }
 }
 
-fn crossing_sets(placed: [Placed], words: Size) -> List<u64> {
+fn crossing_sets(placed: [Placed]) -> ColumnSets {
+  claim is_index_of(result, placed)
+
   // Only a span's ends are marked here, and `fill_spans` sets the bits between them.
-  var crossing = List.filled(2 * width * words, u64(0))
+  var crossing = ColumnSets.empty(placed.size)
   for at, sprite in placed {
-    for eye in Eye.all {
-      span = sprite.spans[Int(eye)]
-      flip(edit crossing, words, eye, span.first, at)
-      if span.end < width { flip(edit crossing, words, eye, span.end, at) }
+    invariant placed.size <= 64 * crossing.words
+    invariant every eye: Eye {
+      every x in 0..width {
+        every n: Int {
+          crossing.has(eye, x, n) == (0 <= n < at and placed[n].spans[Int(eye)].has_end_at(x))
+        }
+      }
+    }
+
+    mark_ends(edit crossing, :left, sprite.spans[0], at)
+    mark_ends(edit crossing, :right, sprite.spans[1], at)
+  }
+
+  crossing.fill_spans()
+  prove every x in 0..width {
+    every eye: Eye {
+      every n: Int {
+        crossing.has(eye, x, n) == (0 <= n < placed.size and placed[n].crosses(eye, x))
+      }
     }
   }
 
-  fill_spans(edit crossing, words)
   crossing
 }
 
-inline fn flip(edit crossing: [u64], words: Size, eye: Eye, x: X, at: Size) {
-  crossing[set_start(eye, x, words) + at / 64] ^= u64(1) << (at % 64)
+inline fn mark_ends(edit crossing: ColumnSets, eye: Eye, span: Span, at: Size) {
+  proved require at < 64 * crossing.words
+
+  crossing.flip(eye, span.first, at)
+  if span.end < width { crossing.flip(eye, span.end, at) }
+}
+
+spec fn Span.has_end_at(self, x: Int) -> Bool { (x == @first) != (x == @end) }
+
+spec fn Placed.crosses(self, eye: Eye, x: Int) -> Bool {
+  @spans[Int(eye)].first <= x < @spans[Int(eye)].end
+}
+
+// Each column's set has the positions of the sprites that cross it, and nothing else.
+spec fn is_index_of(crossing: ColumnSets, placed: [Placed]) -> Bool {
+  placed.size <= 64 * crossing.words and every eye: Eye {
+    every x in 0..width {
+      every n: Int {
+        crossing.has(eye, x, n) == (0 <= n < placed.size and placed[n].crosses(eye, x))
+      }
+    }
+  }
 }
 
 // Replaces `lights` with column x of an eye's picture.
 pub simd fn Layout.paint(self, eye: Eye, x: X, edit lights: Column) {
   lights.fill(0)
-  start = set_start(eye, x, @words)
-  for word, bits in @crossing[start..start + @words] {
+  for word, bits in @crossing.words_of(eye, x) {
     var remaining = bits
     while remaining != 0 {
       sprite = @placed[word * 64 + masks.first_set_bit(remaining)]
@@ -194,23 +229,4 @@ spec fn is_far_to_near(sprites: [Sprite], order: [Int]) -> Bool {
     and every later in 0..order.size {
       every earlier in 0..later { covers(sprites, order[later], order[earlier]) }
     }
-}
-
-fn set_start(eye: Eye, x: X, words: Size) -> Int { (Int(eye) * width + x) * words }
-
-// Turns a bit that's set where a sprite starts, and again where it ends, into one that's set in all
-// of its columns.
-simd fn fill_spans(edit crossing: [u64], words: Size) {
-  for eye in Eye.all {
-    for x in 1..width {
-      start = set_start(eye, x, words)
-      toggle(edit crossing[start..start + words], crossing[start - words..start])
-    }
-  }
-}
-
-inline fn toggle(edit bits: [u64], by: [u64]) {
-  require bits.size == by.size
-
-  for at in 0..bits.size { bits[at] ^= by[at] }
 }
