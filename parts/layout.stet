@@ -151,22 +151,106 @@ spec fn is_index_of(crossing: ColumnSets, placed: [Placed]) -> Bool {
 
 // Replaces `lights` with column x of an eye's picture.
 pub simd fn Layout.paint(self, eye: Eye, x: X, edit lights: Column) {
+  claim every y in 0..height { lights[y] == @shade_at(eye, x, y) }
+
   lights.fill(0)
   for word, bits in @crossing.words_of(eye, x) {
+    invariant is_painted(lights, @placed, word * 64, eye, x)
+
     var remaining = bits
+    spec var from = 0
     while remaining != 0 {
-      sprite = @placed[word * 64 + masks.first_set_bit(remaining)]
-      remaining = masks.clear_first_set_bit(remaining)
-      first_cell = sprite.origins[Int(eye)] + x * sprite.stride
-      for block in 0..Int(sprite.blocks) {
-        cells = sprite.cells[first_cell + block * block_rows..][..block_rows]
-        edit under = lights[Int(sprite.top) + block * block_rows..][..block_rows]
-        for k in 0..block_rows {
-          under[k] = if cells[k] == clear { under[k] } else { cells[k] }
-        }
+      invariant 0 <= from <= 64
+      invariant every bit in 0..64 {
+        has_bit(remaining, bit) == (bit >= from and has_bit(bits, bit))
       }
+
+      invariant is_painted(lights, @placed, word * 64 + from, eye, x)
+
+      bit = masks.first_set_bit(remaining)
+      remaining = masks.clear_first_set_bit(remaining)
+      prove every n in word * 64 + from..word * 64 + bit {
+        not has_bit(bits, n - word * 64) and not @crossing.has(eye, x, n)
+      }
+
+      proof misses_change_nothing(@placed, word * 64 + from, word * 64 + bit, eye, x)
+      prove @crossing.has(eye, x, word * 64 + bit)
+      @placed[word * 64 + bit].paint(eye, x, edit lights)
+      spec from = bit + 1
     }
+
+    prove every n in word * 64 + from..word * 64 + 64 {
+      not has_bit(bits, n - word * 64) and not @crossing.has(eye, x, n)
+    }
+
+    proof misses_change_nothing(@placed, word * 64 + from, word * 64 + 64, eye, x)
   }
+
+  proof misses_change_nothing(@placed, @placed.size, @crossing.words * 64, eye, x)
+}
+
+inline fn Placed.paint(self, eye: Eye, x: X, edit lights: Column) {
+  proved require @crosses(eye, x)
+  claim every y in 0..height { lights[y] == (@pixel(eye, x, y) else (old lights)[y]) }
+
+  first_cell = @origins[Int(eye)] + x * @stride
+  for block in 0..Int(@blocks) {
+    invariant every y in 0..height {
+      lights[y]
+        == if y < @top + block * block_rows {
+          @pixel(eye, x, y) else (old lights)[y]
+        } else {
+          (old lights)[y]
+        }
+    }
+
+    cells = @cells[first_cell + block * block_rows..][..block_rows]
+    overlay(edit lights[Int(@top) + block * block_rows..][..block_rows], cells)
+  }
+}
+
+inline fn overlay(edit under: [u8], cells: [u8]) {
+  claim every k in 0..under.size {
+    under[k] == if k >= block_rows or cells[k] == clear { (old under)[k] } else { cells[k] }
+  }
+
+  for k in 0..block_rows {
+    under[k] = if cells[k] == clear { under[k] } else { cells[k] }
+  }
+}
+
+pub spec fn Layout.shade_at(self, eye: Eye, x: Int, y: Int) -> u8 {
+  topmost(@placed, @placed.size, eye, x, y)
+}
+
+// What the painter puts at (x, y) for this sprite, if anything.
+spec fn Placed.pixel(self, eye: Eye, x: Int, y: Int) -> u8? {
+  if not (@crosses(eye, x) and @top <= y < @top + @blocks * block_rows) { return none }
+  cell = @cells.get(@origins[Int(eye)] + x * @stride + (y - @top)) else clear
+  if cell == clear { none } else { cell }
+}
+
+// The shade at (x, y) once the first `count` sprites have been painted in order.
+spec fn topmost(placed: [Placed], count: Int, eye: Eye, x: Int, y: Int) -> u8 {
+  if count <= 0 { return 0 }
+  if count <= placed.size and placed[count - 1].pixel(eye, x, y) is some(shade) { return shade }
+  topmost(placed, count - 1, eye, x, y)
+}
+
+spec fn is_painted(lights: [u8], placed: [Placed], count: Int, eye: Eye, x: Int) -> Bool {
+  every y in 0..height { lights.get(y) == topmost(placed, count, eye, x, y) }
+}
+
+proof fn misses_change_nothing(placed: [Placed], from: Int, to: Int, eye: Eye, x: Int) {
+  require 0 <= from <= to
+  require every n in from..to { n >= placed.size or not placed[n].crosses(eye, x) }
+  claim every y in 0..height {
+    topmost(placed, to, eye, x, y) == topmost(placed, from, eye, x, y)
+  }
+
+  decreases to - from
+
+  if from < to { misses_change_nothing(placed, from, to - 1, eye, x) }
 }
 
 // The column where an eye sees a sprite's left edge. A positive shift moves the left eye's copy to
