@@ -1,10 +1,14 @@
 // Works out where each eye sees each sprite, and paints any one column on demand.
 
 import masks
-import ./art { Art, block_rows, clear, column_start, column_stride }
+import ./art { Art, block_rows, cell_index, clear, column_start, column_stride }
 import ./column_sets { ColumnSets }
-import ./rules { covers, edge_seen }
-import ./screen { Eye, X, height, width }
+import ./rules {
+  black_where_no_sprite_is, covers, edge_seen, nearer_covers_farther, pixel_seen, shade_seen,
+}
+import ./screen { Eye, X, Y, height, width }
+
+part layout_proof
 
 // Art whose top left corner is at (x, y) before its depth shifts it. Depth 0 is the nearest.
 pub data Sprite { art: Art, x: Int = 0, y: Int = 0, depth: Int = 0 }
@@ -49,6 +53,15 @@ pub type Layout {
 // `shifts` has the shift for each depth.
 pub fn Layout.new(sprites: [Sprite], shifts: [Int]) -> Layout fails UnknownDepth {
   claim fails == sprites.any(sprite => not (0 <= sprite.depth < shifts.size))
+  claim if succeeds {
+    every eye: Eye {
+      every x in 0..width {
+        every y in 0..height {
+          result.shade_at(eye, x, y) == shade_seen(sprites, shifts, eye, x, y)
+        }
+      }
+    }
+  }
 
   if sprites.find_where(sprite => not (0 <= sprite.depth < shifts.size)) is some(at) {
     fail UnknownDepth { sprite: at, depth: sprites[at].depth }
@@ -62,10 +75,42 @@ pub fn Layout.new(sprites: [Sprite], shifts: [Int]) -> Layout fails UnknownDepth
 // Returns the sprites that can be seen, from far to near.
 fn place_all(sprites: [Sprite], shifts: [Int]) -> List<Placed> {
   proved require every sprite in sprites { 0 <= sprite.depth < shifts.size }
+  claim every eye: Eye {
+    every x in 0..width {
+      every y in 0..height {
+        topmost(result, result.size, eye, x, y) == shade_seen(sprites, shifts, eye, x, y)
+      }
+    }
+  }
 
+  order = far_to_near(sprites)
   var placed = List<Placed>()
-  for at in far_to_near(sprites) {
-    if place(sprites[at], shifts) is some(seen) { placed.push(seen) }
+  for done, at in order {
+    invariant every eye: Eye {
+      every x in 0..width {
+        every y in 0..height {
+          topmost(placed, placed.size, eye, x, y)
+            == layered(sprites, shifts, order, done, eye, x, y)
+        }
+      }
+    }
+
+    if place(sprites[at], shifts) is some(seen) {
+      spec earlier = placed
+      placed.push(seen)
+      proof later_ones_dont_count(earlier, placed, earlier.size)
+    }
+  }
+
+  prove every eye: Eye {
+    every x in 0..width {
+      every y in 0..height {
+        layered(sprites, shifts, order, order.size, eye, x, y)
+          == shade_seen(sprites, shifts, eye, x, y)
+      }
+    }
+  } by {
+    last_is_frontmost(sprites, shifts, order, order.size, eye, x, y)
   }
 
   placed
@@ -73,25 +118,57 @@ fn place_all(sprites: [Sprite], shifts: [Int]) -> List<Placed> {
 
 // Returns none if neither eye can see the sprite.
 inline fn place(sprite: Sprite, shifts: [Int]) -> Placed? {
-  (top, bottom) = try visible_span(sprite.y, sprite.art.height, height)
-  var origins = [0, 0], spans = [Span {}, Span {}], is_seen = false
-  for eye in Eye.all {
-    edge = left_edge(sprite.x, shifts[sprite.depth], eye)
-    (first, end) = visible_span(edge, sprite.art.width, width) else continue
-    origins[Int(eye)] = column_start(-Int(edge), sprite.art.height) + (top - sprite.y)
-    spans[Int(eye)] = Span { first: u16(first), end: u16(end) }
-    is_seen = true
+  claim every eye: Eye {
+    every x in 0..width {
+      every y in 0..height {
+        pixel_seen(sprite, shifts, eye, x, y)
+          == if result is some(seen) { seen.pixel(eye, x, y) } else { none }
+      }
+    }
   }
 
-  if not is_seen { return none }
-  Placed {
+  (top, bottom) = try visible_span(sprite.y, sprite.art.height, height)
+  (left_origin, left_span) = place_copy(sprite, shifts[sprite.depth], :left, top)
+  (right_origin, right_span) = place_copy(sprite, shifts[sprite.depth], :right, top)
+  if left_span.end == 0 and right_span.end == 0 { return none }
+  placed = Placed {
     cells: sprite.art.cells.value,
-    origins,
+    origins: [left_origin, right_origin],
     stride: column_stride(sprite.art.height),
-    spans,
+    spans: [left_span, right_span],
     top: u8(top),
     blocks: u8((bottom - top).ceil_div(block_rows)),
   }
+
+  prove every eye: Eye {
+    every x in 0..width {
+      every y in 0..height {
+        pixel_seen(sprite, shifts, eye, x, y) == placed.pixel(eye, x, y)
+      }
+    }
+  } by {
+    reads_its_art(
+      placed,
+      sprite.art,
+      eye,
+      edge_seen(sprite.x, shifts[sprite.depth], eye),
+      sprite.y,
+      x,
+      y,
+    )
+  }
+
+  placed
+}
+
+// Returns one eye's origin and span, for a sprite whose first visible row is `top`.
+inline fn place_copy(sprite: Sprite, shift: Int, eye: Eye, top: Size) -> (Int, Span) {
+  claim is_copy_at(result.0, result.1, sprite.art, edge_seen(sprite.x, shift, eye), top - sprite.y)
+
+  edge = left_edge(sprite.x, shift, eye)
+  (first, end) = visible_span(edge, sprite.art.width, width) else return (0, Span {})
+  origin = column_start(-Int(edge), sprite.art.height) + (top - sprite.y)
+  (origin, Span { first: u16(first), end: u16(end) })
 }
 
 fn crossing_sets(placed: [Placed]) -> ColumnSets {
@@ -130,23 +207,6 @@ inline fn mark_ends(edit crossing: ColumnSets, eye: Eye, span: Span, at: Size) {
 
   crossing.flip(eye, span.first, at)
   if span.end < width { crossing.flip(eye, span.end, at) }
-}
-
-spec fn Span.has_end_at(self, x: Int) -> Bool { (x == @first) != (x == @end) }
-
-spec fn Placed.crosses(self, eye: Eye, x: Int) -> Bool {
-  @spans[Int(eye)].first <= x < @spans[Int(eye)].end
-}
-
-// Each column's set has the positions of the sprites that cross it, and nothing else.
-spec fn is_index_of(crossing: ColumnSets, placed: [Placed]) -> Bool {
-  placed.size <= 64 * crossing.words and every eye: Eye {
-    every x in 0..width {
-      every n: Int {
-        crossing.has(eye, x, n) == (0 <= n < placed.size and placed[n].crosses(eye, x))
-      }
-    }
-  }
 }
 
 // Replaces `lights` with column x of an eye's picture.
@@ -223,36 +283,6 @@ pub spec fn Layout.shade_at(self, eye: Eye, x: Int, y: Int) -> u8 {
   topmost(@placed, @placed.size, eye, x, y)
 }
 
-// What the painter puts at (x, y) for this sprite, if anything.
-spec fn Placed.pixel(self, eye: Eye, x: Int, y: Int) -> u8? {
-  if not (@crosses(eye, x) and @top <= y < @top + @blocks * block_rows) { return none }
-  cell = @cells.get(@origins[Int(eye)] + x * @stride + (y - @top)) else clear
-  if cell == clear { none } else { cell }
-}
-
-// The shade at (x, y) once the first `count` sprites have been painted in order.
-spec fn topmost(placed: [Placed], count: Int, eye: Eye, x: Int, y: Int) -> u8 {
-  if count <= 0 { return 0 }
-  if count <= placed.size and placed[count - 1].pixel(eye, x, y) is some(shade) { return shade }
-  topmost(placed, count - 1, eye, x, y)
-}
-
-spec fn is_painted(lights: [u8], placed: [Placed], count: Int, eye: Eye, x: Int) -> Bool {
-  every y in 0..height { lights.get(y) == topmost(placed, count, eye, x, y) }
-}
-
-proof fn misses_change_nothing(placed: [Placed], from: Int, to: Int, eye: Eye, x: Int) {
-  require 0 <= from <= to
-  require every n in from..to { n >= placed.size or not placed[n].crosses(eye, x) }
-  claim every y in 0..height {
-    topmost(placed, to, eye, x, y) == topmost(placed, from, eye, x, y)
-  }
-
-  decreases to - from
-
-  if from < to { misses_change_nothing(placed, from, to - 1, eye, x) }
-}
-
 // The column where an eye sees a sprite's left edge. A positive shift moves the left eye's copy to
 // the right, which makes the eyes cross, as they do for something near. It's an i128 so that no
 // position or shift can overflow.
@@ -303,14 +333,4 @@ fn far_to_near(sprites: [Sprite]) -> List<Int> {
   }
 
   order
-}
-
-// The order has every sprite once, and each covers all that come before it.
-spec fn is_far_to_near(sprites: [Sprite], order: [Int]) -> Bool {
-  order.size == sprites.size
-    and (every at in order { 0 <= at < sprites.size })
-    and (every at in 0..sprites.size { order.has(at) })
-    and every later in 0..order.size {
-      every earlier in 0..later { covers(sprites, order[later], order[earlier]) }
-    }
 }
