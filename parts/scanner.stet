@@ -7,17 +7,21 @@ import ./layout { Column, Layout }
 import ./screen { Eye, height, width }
 
 // The lights show one column while the next is built in the other, and then they swap.
-pub type Scanner { eye: Eye, columns: [Column; 2] }
+pub type Scanner { pub readonly eye: Eye, columns: [Column; 2] }
 
 pub fn Scanner.new(eye: Eye) -> Scanner { Scanner { eye, columns: [[0; height + block_rows]; 2] } }
 
-// Calls `flash` with each column's time and lights, from left to right.
-pub fn Scanner.sweep(edit self, layout: Layout, times: FlashTable, flash: fn(i32, [u8])) {
+// Calls `flash` with each column's number, time and lights, from left to right.
+pub fn Scanner.sweep(edit self, layout: Layout, times: FlashTable, flash: fn(Int, i32, [u8])) {
   claim never allocates
 
   layout.paint(@eye, 0, edit @columns[0])
   for x in 0..width {
-    flash(times[x], @columns[x % 2][..height])
+    invariant every y in 0..height {
+      @columns[x % 2][y] == layout.shade_at(@eye, x, y) or x == width
+    }
+
+    flash(x, times[x], @columns[x % 2][..height])
     if x + 1 < width { layout.paint(@eye, x + 1, edit @columns[(x + 1) % 2]) }
   }
 }

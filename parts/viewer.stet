@@ -1,11 +1,12 @@
 // Puts the mirrors, the controller and the eyes together, and runs them a frame at a time.
 
-import ./flash_table { flash_table }
+import ./flash_table { FlashTable, flash_table }
 import ./layout { Layout, Sprite, UnknownDepth }
 import ./mirror { Mirror, Swing }
 import ./picture { Picture }
+import ./rules { shade_seen }
 import ./scanner { Scanner }
-import ./screen { Eye, width }
+import ./screen { Eye, height, width }
 import ./sync { Fault, Lock, Status, fault_in }
 import ./timing { Reading }
 
@@ -14,6 +15,7 @@ pub data Frame { left: Picture, right: Picture, status: Status }
 
 // The mirrors and the scanners are in the order of `Eye.all`.
 pub type Viewer { shifts: List<Int>, mirrors: [Mirror; 2], scanners: [Scanner; 2], lock: Lock }
+  claim @scanners[0].eye == :left and @scanners[1].eye == :right
 
 // `shifts` has a number for each depth, nearest first: how many columns further right the left eye
 // sees a sprite than the right eye does. The mirrors are already swinging in step.
@@ -37,6 +39,24 @@ pub fn Viewer.new(take shifts: List<Int>) -> Viewer {
 pub fn Viewer.show(edit self, sprites: [Sprite]) -> Frame fails UnknownDepth {
   claim fails == sprites.any(sprite => not (0 <= sprite.depth < @shifts.size))
   claim if fails { identical(self, old self) }
+
+  // In a lit frame, each eye sees just what rules.stet says, if its flashes land on their columns.
+  // That they always do depends on trigonometry, and is left to test/every_swing.stet.
+  claim if succeeds and result.status is :lit {
+    every eye: Eye {
+      if (old self).flash_times(eye) is some(times) and all_land(times, (old self).mirror_of(eye)) {
+        is_view_of(if eye is :left { result.left } else { result.right }, sprites, @shifts, eye)
+      }
+    }
+  }
+
+  // It's lit whenever both mirrors have a table of flash times, and it isn't waiting to relock.
+  claim if succeeds {
+    (result.status is :lit)
+      == ((old self).flash_times(:left) is not none
+        and (old self).flash_times(:right) is not none
+        and old @lock.frames_to_wait == 0)
+  }
 
   // Whatever makes the frame dark makes it dark for both eyes.
   claim if succeeds and result.status is not :lit {
@@ -97,9 +117,25 @@ fn sweep(
   edit seen: Picture,
 ) {
   proved require fault_in(reading) is none
+  proved require seen.is_black()
+  claim scanner.eye == old scanner.eye
+  claim if reading is some(read) and all_land(flash_table(read), actual) {
+    every x in 0..width {
+      every y in 0..height { seen.shade_at(x, y) == scene.shade_at(scanner.eye, x, y) }
+    }
+  }
 
+  spec eye = scanner.eye
   times = flash_table(reading else panic("a mirror in step has a reading"))
-  scanner.sweep(scene, times, (time, lights) => {
+  scanner.sweep(scene, times, (flashed, time, lights) => {
+    invariant if all_land(times, actual) {
+      every x in 0..width {
+        every y in 0..height {
+          seen.shade_at(x, y) == if x < flashed { scene.shade_at(eye, x, y) } else { 0 }
+        }
+      }
+    }
+
     if actual.column_at(time) is some(x) { seen.expose(x, lights) }
   })
 }
@@ -133,6 +169,19 @@ pub fn Viewer.set_sensor_covered(edit self, eye: Eye, is_covered: Bool) {
 pub fn Viewer.flash_times(self, eye: Eye) -> [i32; width]? {
   reading = try @mirrors[Int(eye)].sense()
   if fault_in(reading) is none { flash_table(reading) } else { none }
+}
+
+spec fn is_view_of(seen: Picture, sprites: [Sprite], shifts: [Int], eye: Eye) -> Bool {
+  every x in 0..width {
+    every y in 0..height {
+      seen.shade_at(x, y) == shade_seen(sprites, shifts, eye, x, y)
+    }
+  }
+}
+
+// The mirror puts each flash on its own column.
+spec fn all_land(times: FlashTable, actual: Mirror) -> Bool {
+  every x in 0..width { actual.column_at(times[x]) == x }
 }
 
 spec fn Viewer.mirror_of(self, eye: Eye) -> Mirror {
