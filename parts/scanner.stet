@@ -15,11 +15,20 @@ pub fn Scanner.new(eye: Eye) -> Scanner { Scanner { eye, columns: [[0; height + 
 pub fn Scanner.sweep(edit self, layout: Layout, times: FlashTable, flash: fn(Int, i32, [u8])) {
   claim never allocates
 
+  // Each column is built over the one from two flashes ago, so there's only ever room for two.
+  claim before Layout.paint(_, _, x, lights) {
+    x < 2 or every y in 0..height { lights[y] == layout.shade_at((old self).eye, x - 2, y) }
+  }
+
   layout.paint(@eye, 0, edit @columns[0])
   for x in 0..width {
     invariant every y in 0..height {
       @columns[x % 2][y] == layout.shade_at(@eye, x, y) or x == width
     }
+
+    invariant x == 0
+      or x == width
+      or every y in 0..height { @columns[(x + 1) % 2][y] == layout.shade_at(@eye, x - 1, y) }
 
     flash(x, times[x], @columns[x % 2][..height])
     if x + 1 < width { layout.paint(@eye, x + 1, edit @columns[(x + 1) % 2]) }

@@ -93,6 +93,10 @@ pub fn Viewer.show(edit self, sprites: [Sprite]) -> Frame fails UnknownDepth {
 
   claim @shifts == old @shifts
 
+  // Nothing is painted or seen but by a sweep, whose claims say how.
+  claim never uses Layout.paint except [sweep]
+  claim never uses Picture.expose except [sweep]
+
   scene = Layout.new(sprites, @shifts)
   left = @mirrors[0].sense()
   right = @mirrors[1].sense()
@@ -124,6 +128,10 @@ fn sweep(
       every y in 0..height { seen.shade_at(x, y) == scene.shade_at(scanner.eye, x, y) }
     }
   }
+
+  // A column isn't built until all those before it have been flashed, and it's the next to flash.
+  claim before Layout.paint(_, _, x, _) { Mirror.column_at.calls.size == x }
+  claim before Mirror.column_at { Layout.paint.calls.size == Mirror.column_at.calls.size + 1 }
 
   spec eye = scanner.eye
   times = flash_table(reading else panic("a mirror in step has a reading"))
