@@ -27,6 +27,8 @@ pub fn flash_table(reading: Reading) -> FlashTable {
 // squeeze its sides. This inverts the sine that the reading describes, so that each flash comes as
 // the mirror passes the middle of its column.
 fn times_on_beat(half_period: Int, time_outside: Int) -> FlashTable {
+  claim every time in result { 0 <= time <= 2 * frame_period }
+
   time_per_radian = F64(half_period) / pi
   overshoot = F64(time_outside) / 2.0
   reach = F64(mark) / (overshoot / time_per_radian).cos()

@@ -38,6 +38,13 @@ type Placed {
   top: u8,
   blocks: u8,
 }
+  // Its blocks stay within the lights and within its cells.
+  claim @top + @blocks * block_rows <= height + block_rows and @stride <= @cells.size
+  claim every eye in 0..2 {
+    every x in Int(@spans[eye].first)..Int(@spans[eye].end) {
+      0 <= @origins[eye] + x * @stride <= @cells.size - @blocks * block_rows
+    }
+  }
 
 // One frame's sprites, indexed by column. It borrows their pixels, and holds none of its own.
 pub type Layout {

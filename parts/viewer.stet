@@ -1,6 +1,6 @@
 // Puts the mirrors, the controller and the eyes together, and runs them a frame at a time.
 
-import ./flash_table { FlashTable, flash_table }
+import ./flash_table as tables { FlashTable, flash_table }
 import ./layout { Layout, Sprite, UnknownDepth }
 import ./mirror { Mirror, Swing }
 import ./picture { Picture }
@@ -39,6 +39,10 @@ pub fn Viewer.new(take shifts: List<Int>) -> Viewer {
 pub fn Viewer.show(edit self, sprites: [Sprite]) -> Frame fails UnknownDepth {
   claim fails == sprites.any(sprite => not (0 <= sprite.depth < @shifts.size))
   claim if fails { identical(self, old self) }
+
+  // The two exceptions are where the results of trigonometry become integers.
+  claim never panics except [Mirror.sense, tables.nearest_tick]
+  claim terminates
 
   // In a lit frame, each eye sees just what rules.stet says, if its flashes land on their columns.
   // That they always do depends on trigonometry, and is left to test/every_swing.stet.
