@@ -69,7 +69,6 @@ pub simd fn ColumnSets.fill_spans(edit self) {
 
   for eye in Eye.all {
     for x in 1..width {
-      invariant @bits.size == 2 * width * @words
       invariant every column in 0..2 * width {
         every word in 0..@words {
           word_at(@bits, @words, column, word)

@@ -184,7 +184,6 @@ fn crossing_sets(placed: [Placed]) -> ColumnSets {
   // Only a span's ends are marked here, and `fill_spans` sets the bits between them.
   var crossing = ColumnSets.empty(placed.size)
   for at, sprite in placed {
-    invariant placed.size <= 64 * crossing.words
     invariant every eye: Eye {
       every x in 0..width {
         every n: Int {
@@ -222,6 +221,7 @@ pub simd fn Layout.paint(self, eye: Eye, x: X, edit lights: Column) {
 
   lights.fill(0)
   for word, bits in @crossing.words_of(eye, x) {
+    // The sprites before this word's have all been painted, or else miss this column.
     invariant is_painted(lights, @placed, word * 64, eye, x)
 
     var remaining = bits
@@ -244,10 +244,6 @@ pub simd fn Layout.paint(self, eye: Eye, x: X, edit lights: Column) {
       prove @crossing.has(eye, x, word * 64 + bit)
       @placed[word * 64 + bit].paint(eye, x, edit lights)
       spec from = bit + 1
-    }
-
-    prove every n in word * 64 + from..word * 64 + 64 {
-      not has_bit(bits, n - word * 64) and not @crossing.has(eye, x, n)
     }
 
     proof misses_change_nothing(@placed, word * 64 + from, word * 64 + 64, eye, x)
@@ -323,21 +319,6 @@ fn far_to_near(sprites: [Sprite]) -> List<Int> {
   claim is_far_to_near(sprites, result)
 
   var order = List.filled_by(sprites.size, at => at)
-  spec listed = order
   order.sort_by_int(at => -sprites[at].depth)
-  prove every at in order { 0 <= at < sprites.size }
-  prove every at in 0..sprites.size { listed[at] == at and order.has(at) }
-  prove every later in 0..order.size {
-    every earlier in 0..later { sprites[order[later]].depth <= sprites[order[earlier]].depth }
-  }
-
-  prove every later in 0..order.size {
-    every earlier in 0..later {
-      if sprites[order[later]].depth == sprites[order[earlier]].depth {
-        order[earlier] < order[later]
-      }
-    }
-  }
-
   order
 }

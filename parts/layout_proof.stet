@@ -53,6 +53,7 @@ proof fn last_is_frontmost(
       order.has(at) and pixel_seen(sprites[at], shifts, eye, x, y) is none
     }
 
+    // No sprite has a pixel here.
     black_where_no_sprite_is(sprites, shifts, eye, x, y)
   } else if pixel_seen(sprites[order[count - 1]], shifts, eye, x, y) is none {
     last_is_frontmost(sprites, shifts, order, count - 1, eye, x, y)
@@ -65,6 +66,7 @@ proof fn last_is_frontmost(
           or pixel_seen(sprites[at], shifts, eye, x, y) is none)
     }
 
+    // This is the last sprite in the order that has a pixel here.
     nearer_covers_farther(sprites, shifts, eye, x, y, near)
   }
 }
@@ -105,7 +107,6 @@ proof fn reads_its_art(placed: Placed, art: Art, eye: Eye, edge: Int, first_row:
   if placed.crosses(eye, x) {
     prove placed.origins[Int(eye)] + x * placed.stride + (y - placed.top)
       == cell_index(x - edge, y - first_row, art.height)
-    prove art.cell(x - edge, y - first_row) <= 15 or art.cell(x - edge, y - first_row) == clear
   }
 }
 

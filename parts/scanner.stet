@@ -26,10 +26,6 @@ pub fn Scanner.sweep(edit self, layout: Layout, times: FlashTable, flash: fn(Int
       @columns[x % 2][y] == layout.shade_at(@eye, x, y) or x == width
     }
 
-    invariant x == 0
-      or x == width
-      or every y in 0..height { @columns[(x + 1) % 2][y] == layout.shade_at(@eye, x - 1, y) }
-
     flash(x, times[x], @columns[x % 2][..height])
     if x + 1 < width { layout.paint(@eye, x + 1, edit @columns[(x + 1) % 2]) }
   }
