@@ -51,14 +51,16 @@ pub type Layout {
   // In the order that they're painted, which is from far to near.
   placed: List<Placed>,
 
-  // The placed sprites that cross each column, so that painting spends no time on those that miss
-  // it.
+  // The placed sprites that cross each column, so that painting spends no time on the others.
   crossing: ColumnSets,
 }
   claim is_index_of(@crossing, @placed)
 
 // `shifts` has the shift for each depth.
 pub fn Layout.new(sprites: [Sprite], shifts: [Int]) -> Layout fails UnknownDepth {
+  // No column is painted ahead of its sweep.
+  claim never uses Placed.paint
+
   claim fails == sprites.any(sprite => not (0 <= sprite.depth < shifts.size))
   claim if succeeds {
     every eye: Eye {

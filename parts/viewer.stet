@@ -137,6 +137,9 @@ fn sweep(
   claim before Layout.paint(_, _, x, _) { Mirror.column_at.calls.size == x }
   claim before Mirror.column_at { Layout.paint.calls.size == Mirror.column_at.calls.size + 1 }
 
+  // The eye sees each flash where the mirror puts it, and not where it was meant to go.
+  claim before Picture.expose(_, x, _) { last Mirror.column_at returned landed and landed == x }
+
   spec eye = scanner.eye
   times = flash_table(reading else panic("a mirror in step has a reading"))
   scanner.sweep(scene, times, (flashed, time, lights) => {
