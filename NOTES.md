@@ -13,6 +13,8 @@
 4. If either mirror loses synchronization, both of my eyes go dark in that same frame. One eye is never lit alone.
 5. While the mirrors are in step, I see the picture, with every column in its place, however the swing has drifted.
 6. The viewer keeps only two columns for each eye, and builds each one just before its flash.
+7. What I do to a mirror is done to that mirror, and changes nothing else. Knocks add up.
+8. Both mirrors move on in every frame, whether it's lit or dark.
 
 ## Other rules
 - At one depth, a later sprite in the list covers an earlier one.

@@ -65,15 +65,35 @@ It films an aquarium while one mirror drifts and the other gets knocked, and sav
 bench/main.stet times whole frames, with both eyes and the simulated mirrors. On one core of a Xeon, a frame takes about 0.07 ms with 100 sprites of 32 by 32, 0.3 ms with 1,000 of 16 by 16, and 35 ms with 100,000 of 8 by 8.
 
 ## What's proved
-These cover the calls that return. That none panics is only tested.
+These cover the calls that return, and take the standard library's claims, such as its sort's, on trust.
+
+**The pictures.** parts/rules.stet says what an eye should see, and shares no code with the painter.
+- In a `:lit` frame, every pixel of both pictures is that of the nearest sprite there, or black if there's none. At one depth, the later sprite wins. Each sprite is on the same rows for both eyes, and its copies are exactly its depth's shift apart. This holds for any sprites and shifts, **if each flash lands on its own column.** That they do is trigonometry, and is only tested.
+- `get`, `column`, `to_rows` and `is_black` all read those same pixels.
+- Art that `Art.parse` accepts has the text's pixels. `Art.draw` keeps its function's pixels, which is proved for the functions that this package and its demo pass.
+
+**Going dark.**
 - If either mirror meets one of the first three faults' conditions, both pictures of that frame are black. This goes by how the mirror really moves, and not by the sensor's reading.
-- A mirror is never blamed for one of those three faults unless it has it. Whether it's too fast is only tested.
-- Whenever the status isn't `:lit`, both pictures are black. That both are drawn when it is `:lit` is only tested.
-- The positions worked out for a sprite's two copies are exactly one shift apart. Painting them there is only tested.
+- A mirror is never blamed for one of those three faults unless it's the first that it has. Whether it's too fast is only tested.
+- Whenever the status isn't `:lit`, both pictures are black.
+- A frame is `:lit` exactly when both mirrors have a table of flash times, and it isn't one of the two good frames after a lost one.
+
+**The mirrors.**
+- `set_swing`, `knock` and `set_sensor_covered` each change one thing about the mirror that they name, and nothing else. Knocks add up.
+- Both mirrors move on in every frame, lit or dark. Each slips by its period's error, and then halves its lag.
+- A lag of up to 500 µs delays each flash by just that much. It changes neither where a flash lands nor whether the mirror has a fault.
+
+**Two columns for each eye.**
+- Building and flashing take turns, so no column is built until all those before it have been flashed. Each is built over the one from two flashes ago, and a sweep allocates no memory. Nothing would stop new code from saving a copy of a column that it has flashed.
+
+**Refusals and panics.**
 - A frame is refused exactly when a sprite's depth has no shift, and the viewer is then unchanged.
-- A sweep allocates no memory. Its two columns for each eye are arrays of a fixed size.
+- `show` always ends. Short of running out of memory, it can only panic in the two functions that turn a result of trigonometry into an integer. They check its range on every call.
 
 ## What's only tested
-- Both eyes see a sprite on the same rows and one shift apart, and nearer sprites cover farther ones. The pictures are compared with a plain version's, on generated scenes and generated mistreatment of the mirrors.
-- Every flash lands on its own column, at least 8 µs after the last. That's tried for every reach and period that can be in step, with a spread of lags.
+- Every flash lands on its own column, at least 8 µs after the last. test/every_swing.stet tries every period that's in step, with every reach up to 2,000, and the proof above extends that to every lag. Wider reaches are sampled, and are all too fast.
+- The sensor's times and the mirror's path follow a sine, and their trigonometry never panics.
 - The picture comes back once the mirrors have settled.
+- Which texts `Art.parse` refuses, and which row, pixel or sprite an error names.
+
+The pictures are also compared with a plain version's, on generated scenes and generated mistreatment of the mirrors.
