@@ -84,7 +84,8 @@ These cover the calls that return, and take the standard library's claims, such 
 - A lag of up to 500 µs delays each flash by just that much. It changes neither where a flash lands nor whether the mirror has a fault.
 
 **Two columns for each eye.**
-- Building and flashing take turns, so no column is built until all those before it have been flashed. Each is built over the one from two flashes ago, and a sweep allocates no memory. Nothing would stop new code from saving a copy of a column that it has flashed.
+- Building and flashing take turns, so no column is built until all those before it have been flashed. Each is built over the one from two flashes ago, and a sweep allocates no memory.
+- A frame changes nothing in the viewer but those columns, the mirrors and the wait to relock. So no other part of a picture is kept for the next frame. Nothing would stop new code from holding a copy of a column until `show` returns.
 
 **Refusals and panics.**
 - A frame is refused exactly when a sprite's depth has no shift, and the viewer is then unchanged.

@@ -30,3 +30,8 @@ pub fn Scanner.sweep(edit self, layout: Layout, times: FlashTable, flash: fn(Int
     if x + 1 < width { layout.paint(@eye, x + 1, edit @columns[(x + 1) % 2]) }
   }
 }
+
+// A scanner that kept anything else from a sweep, such as a third column, wouldn't meet this.
+pub spec fn Scanner.differs_only_in_columns(self, before: Scanner) -> Bool {
+  identical(self, Scanner { ..before, columns: [@columns[0], @columns[1]] })
+}

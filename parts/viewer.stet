@@ -95,7 +95,9 @@ pub fn Viewer.show(edit self, sprites: [Sprite]) -> Frame fails UnknownDepth {
     @mirrors[0].is_a_frame_after(old @mirrors[0]) and @mirrors[1].is_a_frame_after(old @mirrors[1])
   }
 
-  claim @shifts == old @shifts
+  // Nothing else is kept for the next frame, so no picture can be.
+  claim identical(self, Viewer { ..old self, mirrors: @mirrors, scanners: @scanners, lock: @lock })
+  claim every eye in 0..2 { @scanners[eye].differs_only_in_columns(old @scanners[eye]) }
 
   // Nothing is painted or seen but by a sweep, whose claims say how.
   claim never uses Layout.paint except [sweep]
@@ -126,7 +128,7 @@ fn sweep(
 ) {
   proved require fault_in(reading) is none
   proved require seen.is_black()
-  claim scanner.eye == old scanner.eye
+  claim scanner.differs_only_in_columns(old scanner)
   claim if reading is some(read) and all_land(flash_table(read), actual) {
     every x in 0..width {
       every y in 0..height { seen.shade_at(x, y) == scene.shade_at(scanner.eye, x, y) }
