@@ -188,6 +188,27 @@ pub fn Viewer.flash_times(self, eye: Eye) -> [i32; width]? {
   if fault_in(reading) is none { flash_table(reading) } else { none }
 }
 
+// A table depends on its own mirror and nothing else, and a lag that's in step only delays it. So
+// what test/every_swing.stet finds for a new viewer's left eye holds for either eye of any viewer.
+pub proof fn flash_times_follow_the_mirror(used: Viewer, eye: Eye, tested: Viewer) {
+  require tested.mirror_of(:left) == Mirror { ..used.mirror_of(eye), lag: 0 }
+  require not is_off_beat(used.mirror_of(eye))
+
+  spec actual = used.mirror_of(eye)
+
+  claim if used.flash_times(eye) returns late and tested.flash_times(:left) returns prompt {
+    (late is none) == (prompt is none)
+      and if late is some(times) and prompt is some(on_beat) {
+        every x in 0..width {
+          times[x] == on_beat[x] + actual.lag
+            and actual.column_at(times[x]) == tested.mirror_of(:left).column_at(on_beat[x])
+        }
+      }
+  }
+
+  tables.lag_only_delays_the_flashes(actual, tested.mirror_of(:left))
+}
+
 spec fn is_view_of(seen: Picture, sprites: [Sprite], shifts: [Int], eye: Eye) -> Bool {
   every x in 0..width {
     every y in 0..height {

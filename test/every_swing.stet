@@ -1,8 +1,8 @@
 // Tries every reach and period that could be in step, which is too many for an ordinary test. This
 // is the condition that `Viewer.show` needs for its claim about the pictures.
 //
-// `lag_only_delays_the_flashes` proves that trying a swing with no lag covers all of its lags. Each
-// swing gets one other lag as well, and they take turns.
+// `flash_times_follow_the_mirror` proves that trying a swing with no lag, in a new viewer, covers
+// all of its lags in every viewer. Each swing gets one other lag as well, and they take turns.
 
 import ../parts/mirror { Mirror, Swing }
 import ../parts/screen { Eye }
