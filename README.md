@@ -82,20 +82,20 @@ These cover the calls that return, and take the standard library's claims, such 
 - `set_swing`, `knock` and `set_sensor_covered` each change one thing about the mirror that they name, and nothing else. Knocks add up.
 - Both mirrors move on in every frame, lit or dark. Each slips by its period's error, and then halves its lag.
 - A lag of up to 500 µs delays each flash by just that much. It changes neither where a flash lands nor whether the mirror has a fault.
-- An eye's flash times depend only on its own mirror, and not on the other one, the shifts or earlier frames.
+- An eye's flash times depend only on its own mirror as it is now.
 
 **Two columns for each eye.**
 - Building and flashing take turns, so no column is built until all those before it have been flashed. Each is built over the one from two flashes ago, and a sweep allocates no memory.
 - A frame changes nothing in the viewer but those columns, the mirrors and the wait to relock. So no other part of a picture is kept for the next frame. Nothing would stop new code from holding a copy of a column until `show` returns.
 
 **Refusals and panics.**
-- A frame is refused exactly when a sprite's depth has no shift, and the viewer is then unchanged.
+- A frame is refused exactly when a sprite's depth has no shift. The error names the first such sprite, and the viewer is unchanged.
+- `Art.parse` refuses a text exactly when its rows differ in width, or it has something other than hex digits and dots. The error names a row or a pixel that's at fault.
 - `show` always ends. Short of running out of memory, it can only panic in the two functions that turn a result of trigonometry into an integer. They check its range on every call.
 
 ## What's only tested
 - Every flash lands on its own column, at least 8 µs after the last. test/every_swing.stet tries every period that's in step, with every reach up to 2,000, and the proofs above extend that to every lag, both eyes and every viewer. Wider reaches are sampled, and are all too fast.
 - The sensor's times and the mirror's path follow a sine, and their trigonometry never panics.
 - The picture comes back once the mirrors have settled.
-- Which texts `Art.parse` refuses, and which row, pixel or sprite an error names.
 
 The pictures are also compared with a plain version's, on generated scenes and generated mistreatment of the mirrors.

@@ -80,6 +80,21 @@ pub fn Art.parse(text: Str) -> Art fails ArtError {
     }
   }
 
+  // It refuses just the texts that aren't a rectangle of pixels, and names a place that's at fault.
+  claim if fails ArtError.uneven_row(y) {
+    0 <= y < text.lines().size and text.lines()[y].size != text.lines()[0].size
+  }
+
+  claim if fails ArtError.bad_pixel(x, y) {
+    text.lines().get(y)?.get(x) is some(c) and not is_pixel(c)
+  }
+
+  claim if succeeds {
+    every row in text.lines() {
+      every c in row.bytes { is_pixel(c) }
+    }
+  }
+
   rows = text.lines()
   width = rows.first()?.size else 0
   for y, row in rows {
@@ -92,6 +107,8 @@ pub fn Art.parse(text: Str) -> Art fails ArtError {
 
   Art.draw(width, rows.size, (x, y) => rows[y][x].to_digit(16).map(digit => u8(digit)))
 }
+
+spec fn is_pixel(c: u8) -> Bool { c is '.' | '0'..='9' | 'a'..='f' | 'A'..='F' }
 
 // Returns none for a pixel that's clear, or outside the art.
 pub fn Art.get(self, x: Int, y: Int) -> Shade? {

@@ -40,6 +40,13 @@ pub fn Viewer.show(edit self, sprites: [Sprite]) -> Frame fails UnknownDepth {
   claim fails == sprites.any(sprite => not (0 <= sprite.depth < @shifts.size))
   claim if fails { identical(self, old self) }
 
+  // The error names the first sprite whose depth has no shift.
+  claim if fails UnknownDepth { sprite: at, depth } {
+    sprites.get(at)?.depth == depth
+      and @shifts.get(depth) is none
+      and every earlier in sprites[..at] { @shifts.get(earlier.depth) is not none }
+  }
+
   // The two exceptions are where the results of trigonometry become integers.
   claim never panics except [Mirror.sense, tables.nearest_tick]
   claim terminates
