@@ -35,7 +35,7 @@ both dark: true
 | Call | What it does |
 |-|-|
 | `Art.parse(text)` | Reads art, a line for each row. A hex digit is one of 16 shades, and a dot is clear. |
-| `Art.draw(width, height, pixel)` | Asks a function for each pixel's shade, or none for clear. |
+| `Art.draw(width, height, pixel)` | Asks a function for each pixel's shade, or none for clear. It asks once for each, down one column and then the next. |
 | `Viewer.new(shifts)` | Assigns a shift to each depth, nearest first. It's how many columns further right the left eye sees a sprite than the right eye does, so a positive one stands out of the screen. |
 | `viewer.show(sprites)` | Runs one frame of 20 ms, and returns its `left` and `right` pictures and its `status`. It fails if a sprite's depth has no shift. |
 | `picture.get(x, y)`, `column(x)`, `to_rows()`, `is_black()` | Read a picture of 384 by 224 shades. |
@@ -97,5 +97,6 @@ These cover the calls that return, and take the standard library's claims, such 
 - Every flash lands on its own column, at least 8 µs after the last. test/every_swing.stet tries every period that's in step, with every reach up to 2,000, and the proofs above extend that to every lag, both eyes and every viewer. Wider reaches are sampled, and are all too fast.
 - The sensor's times and the mirror's path follow a sine, and their trigonometry never panics.
 - The picture comes back once the mirrors have settled.
+- `Art.draw` keeps the answers of other functions, including one that has state, and asks in the order given above.
 
 The pictures are also compared with a plain version's, on generated scenes and generated mistreatment of the mirrors.

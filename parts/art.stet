@@ -35,7 +35,8 @@ ArtError is Shown {
   }
 }
 
-// Asks `pixel` for the shade at each x and y. None is clear.
+// Asks `pixel` for the shade at each x and y. None is clear. It asks once for each, a column at a
+// time from the left, and down each column.
 pub fn Art.draw(width: Size, height: Size, pixel: fn(Int, Int) -> Shade?) -> Art {
   claim result.width == width and result.height == height
   claim every x in 0..width {

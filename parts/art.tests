@@ -36,3 +36,19 @@ test "art gives back what was drawn, and nothing outside it" (
     }
   }
 }
+
+// `draw`'s claim can't cover a function that has state, such as one that draws random numbers.
+test "a function is asked once for each pixel, down each column, and its answers are kept" (
+  width: Side,
+  height: Side,
+  answers: [Shade?; 36],
+) {
+  var asked = List<(Int, Int)>()
+  art = Art.draw(width, height, (x, y) => {
+    asked.push((x, y))
+    answers[asked.size - 1]
+  })
+
+  expect asked == List.filled_by(width * height, n => (n / height, n % height))
+  for n, (x, y) in asked { expect art.get(x, y) == answers[n] }
+}
