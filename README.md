@@ -81,6 +81,7 @@ These cover the calls that return, and take the standard library's claims, such 
 **The mirrors.**
 - `set_swing`, `knock` and `set_sensor_covered` each change one thing about the mirror that they name, and nothing else. Knocks add up.
 - Both mirrors move on in every frame, lit or dark. Each slips by its period's error, and then halves its lag.
+- A mirror that isn't off pace is back on the beat within seven frames of any knock, and stays there while it's left alone.
 - A lag of up to 500 µs delays each flash by just that much. It changes neither where a flash lands nor whether the mirror has a fault.
 - An eye's flash times depend only on its own mirror as it is now.
 

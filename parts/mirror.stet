@@ -56,6 +56,24 @@ pub fn Mirror.advance(edit self) {
   @lag /= 2
 }
 
+// No knock can leave a mirror off the beat for good. `frames` is one mirror, frame by frame, while
+// it's left alone.
+pub proof fn a_mirror_on_pace_finds_the_beat(frames: [Mirror], n: Int) {
+  require 0 <= n < frames.size, 19_600 <= frames[0].swing.period <= 20_401
+  require every at in 1..frames.size { frames[at].is_a_frame_after(frames[at - 1]) }
+
+  claim frames[n].swing == frames[0].swing
+  claim frames[n].lag.abs() <= worst_lag(n)
+  claim if n >= 7 or frames[0].lag.abs() <= 500 { frames[n].lag.abs() <= 500 }
+
+  if n > 0 { a_mirror_on_pace_finds_the_beat(frames, n - 1) }
+}
+
+// Each is the one before, plus the most that a mirror on pace can slip, halved.
+spec fn worst_lag(frames: Int) -> Int {
+  [10_000, 5200, 2800, 1600, 1000, 700, 550].get(frames) else 500
+}
+
 // The delay has been added to the lag that it had, and nothing else has changed.
 pub spec fn Mirror.is_knocked_from(self, before: Mirror, delay: Int) -> Bool {
   self == Mirror { ..before, lag: @lag } and @lag == from_nearest_beat(before.lag + delay)
