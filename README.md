@@ -51,7 +51,7 @@ The table makes up for a mirror that drifts, until it has one of these faults. T
 | `:no_signal` | The sensor is covered, or the reach is 224 or less. |
 | `:off_pace` | The period is outside 19,600 to 20,401 µs. |
 | `:off_beat` | The mirror is over 500 µs early or late. |
-| `:too_fast` | It swings so wide that there mightn't be 8 µs to build each column. That's a reach above 394, give or take 10 with the period. |
+| `:too_fast` | It swings so wide that there mightn't be 8 µs to build each column. That's a reach above 394 at the usual period. At others that are in step, the limit is from 387 to 400. |
 
 ## The demo
     stet build demo/main.stet -o tmp/demo && tmp/demo

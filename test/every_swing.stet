@@ -14,10 +14,10 @@ fn problem_with(eye: Eye, swing: Swing, lag: Int) -> Text? {
   mirror = Mirror { swing, lag }
   reading = mirror.sense() else return "the sensor is silent"
   if fault_in(reading) is some(fault) {
-    return if fault is :too_fast and swing.reach > 385 { none } else { "it's {fault.name}" }
+    return if fault is :too_fast and swing.reach > 387 { none } else { "it's {fault.name}" }
   }
 
-  if swing.reach > 405 { return "it isn't too fast" }
+  if swing.reach > 400 { return "it isn't too fast" }
   var viewer = Viewer.new([])
   viewer.set_swing(eye, swing)
   viewer.knock(eye, lag)
