@@ -49,6 +49,7 @@ proof fn last_is_frontmost(
   claim layered(sprites, shifts, order, count, eye, x, y) == shade_seen(sprites, shifts, eye, x, y)
 
   if count == 0 {
+    // Every sprite is in the order, so every one has been passed over.
     prove every at in 0..sprites.size {
       order.has(at) and pixel_seen(sprites[at], shifts, eye, x, y) is none
     }
@@ -59,6 +60,8 @@ proof fn last_is_frontmost(
     last_is_frontmost(sprites, shifts, order, count - 1, eye, x, y)
   } else {
     near = order[count - 1]
+
+    // Any other sprite is earlier in the order, and so is covered, or has been passed over.
     prove every at in 0..sprites.size {
       order.has(at)
         and (at == near

@@ -213,6 +213,7 @@ pub proof fn flash_times_follow_the_mirror(used: Viewer, eye: Eye, tested: Viewe
       }
   }
 
+  // `flash_times` only passes a reading to the table, so this is all there is to it.
   tables.lag_only_delays_the_flashes(actual, tested.mirror_of(:left))
 }
 
