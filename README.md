@@ -83,7 +83,7 @@ These cover the calls that return, and take the standard library's claims, such 
 - Both mirrors move on in every frame, lit or dark. Each slips by its period's error, and then halves its lag.
 - A mirror that isn't off pace is back on the beat within seven frames of any knock, and stays there while it's left alone.
 - A lag of up to 500 µs delays each flash by just that much. It changes neither where a flash lands nor whether the mirror has a fault.
-- An eye's flash times depend only on its own mirror as it is now.
+- While a mirror is on the beat, its flash times depend on nothing but how it's swinging now.
 
 **Two columns for each eye.**
 - Building and flashing take turns, so no column is built until all those before it have been flashed. Each is built over the one from two flashes ago, and a sweep allocates no memory.
