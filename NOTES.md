@@ -1,24 +1,26 @@
 # Notes
 
 ## Open questions about the spec
-- **Is a depth's shift for each eye, or between the eyes?** It's taken to be the whole distance between the two eyes' copies, so that odd shifts are possible. Each eye gets half.
-- **Who assigns the shifts?** The caller does, with one number for each depth. They needn't shrink with distance, though the picture is only comfortable if they do.
-- **What is losing synchronization?** It's taken to mean that a mirror's sensor is silent, or shows a swing that's off the frame clock's pace or beat, or too fast for the columns to be built.
-- **Can a mirror be disturbed partway through a picture?** No. The simulation moves a frame at a time, so a frame is either whole in both eyes or dark in both.
-- **Should the picture come back as soon as the mirrors are in step?** It waits for two good frames, so that a mirror on the edge of losing step doesn't make it flicker. The alternative is to light the first good frame.
-- **Do the two columns limit everything that the viewer holds?** They're taken to limit its pixels. During a frame it also holds an index of which sprites cross each column, which takes about 100 bytes a sprite. Without that, every column would have to look at every sprite.
+- **How should a second frame be stopped from beginning during a slow one?** `show` and `start` panic. A new kind of failure from `show` would stop today's programs from building, wherever they list or catch its `UnknownDepth`. `is_mid_frame` lets a caller ask first.
+- **How many columns have flashed in a frame that was lost partway?** The count stays where it was at the loss, though the pictures are black and there are no columns to read. The alternative is to go back to 0.
 
 ## Rules that must always hold
 1. A sprite is on the same rows for both of my eyes.
 2. Its two copies are apart by exactly the shift that I assigned to its depth.
 3. Nearer sprites cover farther ones, in both eyes.
-4. If either mirror loses synchronization, both of my eyes go dark in that same frame. One eye is never lit alone.
+4. If either mirror loses synchronization, both of my eyes go dark in that same frame. One eye is never lit alone, though in a slow frame one eye's sweep may be ahead.
 5. While the mirrors are in step, apart from the two frames that it takes to relock, I see the picture, with every column in its place, however the swing has drifted.
-6. The viewer keeps only two columns for each eye, and builds each one just before its flash.
-7. What I do to a mirror is done to that mirror, and changes nothing else. Knocks add up.
-8. Both mirrors move on in every frame, whether it's lit or dark.
+6. The viewer keeps only two columns for each eye, and builds each one just before its flash. A picture so far belongs to the eye, and doesn't count.
+7. What I do to a mirror is done to that mirror, and changes nothing else, except that a slow frame is judged again at once. Knocks add up.
+8. Both mirrors move on once in every frame, whether it's lit or dark. In a slow frame that's at the finish, from the swing and lag that they have then.
+9. However I cut a frame into steps, and whenever I look, an undisturbed frame gives the same pictures and status as a whole one, and leaves the mirrors and relocking the same.
+10. Whatever I do at a pause, the frame finishes either lit, with exactly the right pictures, or black in both eyes.
+11. The columns that I see at a pause are the viewer's real two, and nothing is built further ahead.
+12. No other frame can begin on a viewer until its slow frame is finished.
 
 ## Other rules
+- A depth's shift is the whole distance between the two eyes' copies. Shifts needn't shrink with distance.
+- The two columns limit the viewer's pixels. During a frame it also holds an index of which sprites cross each column, which takes about 100 bytes a sprite.
 - At one depth, a later sprite in the list covers an earlier one.
 - Shade 0 is black, and covers what's behind it. Only a clear pixel doesn't.
 - The left eye sees a sprite at x plus half its shift, rounded up. The right eye sees it at x minus half, rounded down.
@@ -29,3 +31,8 @@
 - A mirror with several faults is reported with the first in README.md's table.
 - Building a column takes 8 simulated microseconds, however many sprites cross it. No sprite is ever dropped.
 - A swing's reach is from 0 to 1,000,000,000 and its period from 1 to 1,000,000,000, so that times fit the sensor's 32 bits.
+- A slow frame shows the sprites that it started with, whatever the caller does to its own list.
+- A column has flashed once the clock reaches its time. The next is being built until 8 µs after that flash really happened, whatever a new table says of it, or until 8 µs for column 0.
+- At a pause, an upset mirror is judged by the four faults. If it has none, its remaining flashes follow its corrected table, but it's too fast if the next would be due at or before the present time, or before that column is built.
+- Any fault at a pause loses the frame, even a relocking one or one whose last column has flashed. It stays lost, with the faults of that moment.
+- A relocking frame has no flash that's due, so only the four faults can lose it.
