@@ -2,6 +2,7 @@
 
 import masks
 import ./art { Art, block_rows, cell_index, clear, column_start, column_stride }
+import ./cells { Cells }
 import ./column_sets { ColumnSets }
 import ./rules {
   black_where_no_sprite_is, covers, edge_seen, nearer_covers_farther, pixel_seen, shade_seen,
@@ -27,9 +28,9 @@ pub type Column = [u8; height + block_rows]
 type Span { first: u16 = 0, end: u16 = 0 } where first < width and first <= end <= width
 
 // A sprite that at least one eye can see. The eyes share everything but its origin and its span.
-type Placed {
+type Placed<C: Cells> {
   // In an eye's column x, its visible pixels begin at cells[origins[eye] + x * stride].
-  cells: [u8],
+  cells: C,
   origins: [Int; 2],
   stride: Size,
   spans: [Span; 2],
@@ -39,17 +40,18 @@ type Placed {
   blocks: u8,
 }
   // Its blocks stay within the lights and within its cells.
-  claim @top + @blocks * block_rows <= height + block_rows and @stride <= @cells.size
+  claim @top + @blocks * block_rows <= height + block_rows and @stride <= @cells.bytes().size
   claim every eye in 0..2 {
     every x in Int(@spans[eye].first)..Int(@spans[eye].end) {
-      0 <= @origins[eye] + x * @stride <= @cells.size - @blocks * block_rows
+      0 <= @origins[eye] + x * @stride <= @cells.bytes().size - @blocks * block_rows
     }
   }
 
-// One frame's sprites, indexed by column. It borrows their pixels, and holds none of its own.
-pub type Layout {
+// One frame's sprites, indexed by column. It borrows or shares their pixels, and holds none of its
+// own.
+pub type Layout<C: Cells> {
   // In the order that they're painted, which is from far to near.
-  placed: List<Placed>,
+  placed: List<Placed<C>>,
 
   // The placed sprites that cross each column, so that painting spends no time on the others.
   crossing: ColumnSets,
@@ -57,7 +59,7 @@ pub type Layout {
   claim is_index_of(@crossing, @placed)
 
 // `shifts` has the shift for each depth.
-pub fn Layout.new(sprites: [Sprite], shifts: [Int]) -> Layout fails UnknownDepth {
+pub fn Layout.new(sprites: [Sprite], shifts: [Int]) -> Layout<C> fails UnknownDepth {
   // No column is painted ahead of its sweep.
   claim never uses Placed.paint
 
@@ -76,13 +78,13 @@ pub fn Layout.new(sprites: [Sprite], shifts: [Int]) -> Layout fails UnknownDepth
     fail UnknownDepth { sprite: at, depth: sprites[at].depth }
   }
 
-  placed = place_all(sprites, shifts)
+  placed = place_all<C>(sprites, shifts)
   crossing = crossing_sets(placed)
   Layout { placed, crossing }
 }
 
 // Returns the sprites that can be seen, from far to near.
-fn place_all(sprites: [Sprite], shifts: [Int]) -> List<Placed> {
+fn place_all<C: Cells>(sprites: [Sprite], shifts: [Int]) -> List<Placed<C>> {
   proved require every sprite in sprites { 0 <= sprite.depth < shifts.size }
   claim every eye: Eye {
     every x in 0..width {
@@ -93,7 +95,7 @@ fn place_all(sprites: [Sprite], shifts: [Int]) -> List<Placed> {
   }
 
   order = far_to_near(sprites)
-  var placed = List<Placed>()
+  var placed = List<Placed<C>>()
   for done, at in order {
     invariant every eye: Eye {
       every x in 0..width {
@@ -104,7 +106,7 @@ fn place_all(sprites: [Sprite], shifts: [Int]) -> List<Placed> {
       }
     }
 
-    if place(sprites[at], shifts) is some(seen) {
+    if place<C>(sprites[at], shifts) is some(seen) {
       spec earlier = placed
       placed.push(seen)
       proof later_ones_dont_count(earlier, placed, earlier.size)
@@ -126,7 +128,7 @@ fn place_all(sprites: [Sprite], shifts: [Int]) -> List<Placed> {
 }
 
 // Returns none if neither eye can see the sprite.
-inline fn place(sprite: Sprite, shifts: [Int]) -> Placed? {
+inline fn place<C: Cells>(sprite: Sprite, shifts: [Int]) -> Placed<C>? {
   claim every eye: Eye {
     every x in 0..width {
       every y in 0..height {
@@ -141,7 +143,7 @@ inline fn place(sprite: Sprite, shifts: [Int]) -> Placed? {
   (right_origin, right_span) = place_copy(sprite, shifts[sprite.depth], :right, top)
   if left_span.end == 0 and right_span.end == 0 { return none }
   placed = Placed {
-    cells: sprite.art.cells.value,
+    cells: C.of(sprite.art),
     origins: [left_origin, right_origin],
     stride: column_stride(sprite.art.height),
     spans: [left_span, right_span],
@@ -180,7 +182,7 @@ inline fn place_copy(sprite: Sprite, shift: Int, eye: Eye, top: Size) -> (Int, S
   (origin, Span { first: u16(first), end: u16(end) })
 }
 
-fn crossing_sets(placed: [Placed]) -> ColumnSets {
+fn crossing_sets<C: Cells>(placed: [Placed<C>]) -> ColumnSets {
   claim is_index_of(result, placed)
 
   // Only a span's ends are marked here, and `fill_spans` sets the bits between them.
@@ -269,7 +271,7 @@ inline fn Placed.paint(self, eye: Eye, x: X, edit lights: Column) {
         }
     }
 
-    cells = @cells[first_cell + block * block_rows..][..block_rows]
+    cells = @cells.bytes()[first_cell + block * block_rows..][..block_rows]
     overlay(edit lights[Int(@top) + block * block_rows..][..block_rows], cells)
   }
 }

@@ -1,8 +1,9 @@
+import ./cells { Borrowed, Shared }
 import ./model { mixed_shifts, plain_picture, random_scene, solid }
 
 // Returns the first column that differs from the plain version's.
 fn first_difference(sprites: [Sprite], shifts: [Int]) -> (Eye, Int)? {
-  layout = Layout.new(sprites, shifts)
+  layout = Layout<Borrowed>.new(sprites, shifts)
   var lights = [u8(9); height + block_rows]
   for eye in Eye.all {
     expected = plain_picture(sprites, shifts, eye)
@@ -17,7 +18,7 @@ fn first_difference(sprites: [Sprite], shifts: [Int]) -> (Eye, Int)? {
 
 fn shade_at(sprites: [Sprite], shifts: [Int], eye: Eye, x: X, y: Int) -> u8 {
   var lights = [u8(0); height + block_rows]
-  Layout.new(sprites, shifts).paint(eye, x, edit lights)
+  Layout<Borrowed>.new(sprites, shifts).paint(eye, x, edit lights)
   lights[y]
 }
 
@@ -56,7 +57,7 @@ test "at one depth, the later sprite is on top" {
 test "a depth with no shift is refused, even on a sprite that's out of sight" {
   depth = each(-1, 2, Int.min_value(), Int.max_value())
   sprites = [Sprite { art: solid(1, 1, 9) }, Sprite { art: solid(1, 1, 9), y: -50, depth }]
-  expect Layout.new(sprites, [4, 0]) fails UnknownDepth { sprite: 1, depth }
+  expect Layout<Borrowed>.new(sprites, [4, 0]) fails UnknownDepth { sprite: 1, depth }
 }
 
 test "generated scenes match the plain version" (seed: Int, count: u8) {
@@ -87,4 +88,15 @@ test "art is painted whole at every offset from a block of rows" {
   sprites =
     List.filled_by(100, n => Sprite { art, x: n * 3, y: if n < 50 { n - 34 } else { n + 126 } })
   expect first_difference(sprites, [0]) is none
+}
+
+test "a layout that shares its pixels outlasts the sprites" {
+  var sprites = random_scene(3, 40), lights = [u8(0); height + block_rows]
+  expected = plain_picture(sprites, mixed_shifts, :left)
+  layout = Layout<Shared>.new(sprites, mixed_shifts)
+  sprites.clear()
+  for x in 0..width {
+    layout.paint(:left, x, edit lights)
+    expect lights[..height] == expected[x * height..][..height]
+  }
 }

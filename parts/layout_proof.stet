@@ -81,7 +81,7 @@ spec fn Placed.crosses(self, eye: Eye, x: Int) -> Bool {
 // What the painter puts at (x, y) for this sprite, if anything.
 spec fn Placed.pixel(self, eye: Eye, x: Int, y: Int) -> u8? {
   if not (@crosses(eye, x) and @top <= y < @top + @blocks * block_rows) { return none }
-  cell = @cells.get(@origins[Int(eye)] + x * @stride + (y - @top)) else clear
+  cell = @cells.bytes().get(@origins[Int(eye)] + x * @stride + (y - @top)) else clear
   if cell == clear { none } else { cell }
 }
 
@@ -92,8 +92,16 @@ spec fn is_copy_at(origin: Int, span: Span, art: Art, edge: Int, skipped: Int) -
 }
 
 // A block may run past the art's last row, but only into the clear cells below it.
-proof fn reads_its_art(placed: Placed, art: Art, eye: Eye, edge: Int, first_row: Int, x: X, y: Y) {
-  require placed.cells == art.cells.value, placed.stride == art.height + block_rows
+proof fn reads_its_art<C: Cells>(
+  placed: Placed<C>,
+  art: Art,
+  eye: Eye,
+  edge: Int,
+  first_row: Int,
+  x: X,
+  y: Y,
+) {
+  require placed.cells.bytes() == art.cells.value, placed.stride == art.height + block_rows
   require is_copy_at(
     placed.origins[Int(eye)],
     placed.spans[Int(eye)],
@@ -116,7 +124,7 @@ proof fn reads_its_art(placed: Placed, art: Art, eye: Eye, edge: Int, first_row:
 spec fn Span.has_end_at(self, x: Int) -> Bool { (x == @first) != (x == @end) }
 
 // Each column's set has the positions of the sprites that cross it, and nothing else.
-spec fn is_index_of(crossing: ColumnSets, placed: [Placed]) -> Bool {
+spec fn is_index_of<C: Cells>(crossing: ColumnSets, placed: [Placed<C>]) -> Bool {
   placed.size <= 64 * crossing.words and every eye: Eye {
     every x in 0..width {
       every n: Int {
@@ -127,17 +135,29 @@ spec fn is_index_of(crossing: ColumnSets, placed: [Placed]) -> Bool {
 }
 
 // The shade at (x, y) once the first `count` sprites have been painted in order.
-spec fn topmost(placed: [Placed], count: Int, eye: Eye, x: Int, y: Int) -> u8 {
+spec fn topmost<C: Cells>(placed: [Placed<C>], count: Int, eye: Eye, x: Int, y: Int) -> u8 {
   if count <= 0 { return 0 }
   if count <= placed.size and placed[count - 1].pixel(eye, x, y) is some(shade) { return shade }
   topmost(placed, count - 1, eye, x, y)
 }
 
-spec fn is_painted(lights: [u8], placed: [Placed], count: Int, eye: Eye, x: Int) -> Bool {
+spec fn is_painted<C: Cells>(
+  lights: [u8],
+  placed: [Placed<C>],
+  count: Int,
+  eye: Eye,
+  x: Int,
+) -> Bool {
   every y in 0..height { lights.get(y) == topmost(placed, count, eye, x, y) }
 }
 
-proof fn misses_change_nothing(placed: [Placed], from: Int, to: Int, eye: Eye, x: Int) {
+proof fn misses_change_nothing<C: Cells>(
+  placed: [Placed<C>],
+  from: Int,
+  to: Int,
+  eye: Eye,
+  x: Int,
+) {
   require 0 <= from <= to
   require every n in from..to { n >= placed.size or not placed[n].crosses(eye, x) }
   claim every y in 0..height {
@@ -149,7 +169,7 @@ proof fn misses_change_nothing(placed: [Placed], from: Int, to: Int, eye: Eye, x
   if from < to { misses_change_nothing(placed, from, to - 1, eye, x) }
 }
 
-proof fn later_ones_dont_count(earlier: [Placed], placed: [Placed], count: Int) {
+proof fn later_ones_dont_count<C: Cells>(earlier: [Placed<C>], placed: [Placed<C>], count: Int) {
   require 0 <= count <= earlier.size <= placed.size
   require every n in 0..count { identical(placed[n], earlier[n]) }
   claim every eye: Eye {

@@ -2,6 +2,7 @@
 // keeps.
 
 import ./art { block_rows }
+import ./cells { Borrowed }
 import ./flash_table { FlashTable }
 import ./layout { Column, Layout }
 import ./screen { Eye, height, width }
@@ -12,7 +13,12 @@ pub type Scanner { pub readonly eye: Eye, columns: [Column; 2] }
 pub fn Scanner.new(eye: Eye) -> Scanner { Scanner { eye, columns: [[0; height + block_rows]; 2] } }
 
 // Calls `flash` with each column's number, time and lights, from left to right.
-pub fn Scanner.sweep(edit self, layout: Layout, times: FlashTable, flash: fn(Int, i32, [u8])) {
+pub fn Scanner.sweep(
+  edit self,
+  layout: Layout<Borrowed>,
+  times: FlashTable,
+  flash: fn(Int, i32, [u8]),
+) {
   claim never allocates
 
   // Each column is built over the one from two flashes ago, so there's only ever room for two.

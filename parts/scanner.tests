@@ -7,7 +7,7 @@ test "a sweep flashes each column once at its time, and is left with only the la
   for x in 0..width { times[x] = i32(1000 + 10 * x) }
 
   var scanner = Scanner.new(eye), flashed_at = List<i32>(), flashed = List<u8>()
-  scanner.sweep(Layout.new(sprites, mixed_shifts), times, (x, time, lights) => {
+  scanner.sweep(Layout<Borrowed>.new(sprites, mixed_shifts), times, (x, time, lights) => {
     expect x == flashed_at.size
     flashed_at.push(time)
     flashed.extend(lights)

@@ -1,5 +1,6 @@
 // Puts the mirrors, the controller and the eyes together, and runs them a frame at a time.
 
+import ./cells { Borrowed }
 import ./flash_table as tables { FlashTable, flash_table }
 import ./layout { Layout, Sprite, UnknownDepth }
 import ./mirror { Mirror, Swing }
@@ -110,7 +111,7 @@ pub fn Viewer.show(edit self, sprites: [Sprite]) -> Frame fails UnknownDepth {
   claim never uses Layout.paint except [sweep]
   claim never uses Picture.expose except [sweep]
 
-  scene = Layout.new(sprites, @shifts)
+  scene = Layout<Borrowed>.new(sprites, @shifts)
   left = @mirrors[0].sense()
   right = @mirrors[1].sense()
   status = @lock.update(left, right)
@@ -128,7 +129,7 @@ pub fn Viewer.show(edit self, sprites: [Sprite]) -> Frame fails UnknownDepth {
 // The controller times its flashes by the reading, and the mirror decides where they land.
 fn sweep(
   edit scanner: Scanner,
-  scene: Layout,
+  scene: Layout<Borrowed>,
   reading: Reading?,
   actual: Mirror,
   edit seen: Picture,
