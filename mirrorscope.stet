@@ -1,5 +1,6 @@
 // A simulated stereo viewer. Each eye has one column of lights, and a swinging mirror that sweeps
-// it across the view. Make a `Viewer`, and give its `show` a list of sprites for each frame.
+// it across the view. Make a `Viewer`, and give its `show` a list of sprites for each frame. To
+// watch one in slow motion, `start` it, `step` it and `finish` it.
 
 pub module
 
@@ -9,6 +10,7 @@ import ./parts/mirror
 import ./parts/picture
 import ./parts/screen
 import ./parts/sync
+import ./parts/timing
 import ./parts/viewer
 
 pub type Viewer = viewer.Viewer
@@ -30,6 +32,9 @@ pub type Picture = picture.Picture
 pub type Status = sync.Status
 pub type Faults = sync.Faults
 pub type Fault = sync.Fault
+
+// A frame in slow motion.
+pub type Microseconds = timing.Microseconds
 
 // What can be done to the mirrors.
 pub type Eye = screen.Eye

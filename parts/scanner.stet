@@ -2,15 +2,23 @@
 // keeps.
 
 import ./art { block_rows }
-import ./cells { Borrowed }
+import ./cells { Borrowed, Cells }
 import ./flash_table { FlashTable }
 import ./layout { Column, Layout }
-import ./screen { Eye, height, width }
+import ./screen { Eye, X, height, width }
 
 // The lights show one column while the next is built in the other, and then they swap.
 pub type Scanner { pub readonly eye: Eye, columns: [Column; 2] }
 
 pub fn Scanner.new(eye: Eye) -> Scanner { Scanner { eye, columns: [[0; height + block_rows]; 2] } }
+
+// Builds column x over the one from two flashes before it.
+pub inline fn Scanner.build<C: Cells>(edit self, layout: Layout<C>, x: X) {
+  layout.paint(@eye, x, edit @columns[x % 2])
+}
+
+// The lights of column x, which has to be one of the last two that were built.
+pub inline fn Scanner.lights(self, x: X) -> [u8] { @columns[x % 2][..height] }
 
 // Calls `flash` with each column's number, time and lights, from left to right.
 pub fn Scanner.sweep(
@@ -26,14 +34,14 @@ pub fn Scanner.sweep(
     x < 2 or every y in 0..height { lights[y] == layout.shade_at((old self).eye, x - 2, y) }
   }
 
-  layout.paint(@eye, 0, edit @columns[0])
+  @build(layout, 0)
   for x in 0..width {
     invariant every y in 0..height {
       @columns[x % 2][y] == layout.shade_at(@eye, x, y) or x == width
     }
 
-    flash(x, times[x], @columns[x % 2][..height])
-    if x + 1 < width { layout.paint(@eye, x + 1, edit @columns[(x + 1) % 2]) }
+    flash(x, times[x], @lights(x))
+    if x + 1 < width { @build(layout, x + 1) }
   }
 }
 

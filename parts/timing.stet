@@ -13,6 +13,10 @@
 // There are 50 frames a second.
 pub const frame_period = 20_000
 
+// What a slow frame's clock can show, and how far it can be stepped.
+pub type Time = Int where 0 <= it <= frame_period
+pub type Microseconds = Int where it >= 0
+
 // How far the sensor's marks are from the middle. They're outside the picture, so any mirror that
 // the sensor can see swings wide enough to draw all of it.
 pub const mark = 224

@@ -1,6 +1,6 @@
 // Puts the mirrors, the controller and the eyes together, and runs them a frame at a time.
 
-import ./cells { Borrowed }
+import ./cells { Borrowed, Shared }
 import ./flash_table as tables { FlashTable, flash_table }
 import ./layout { Layout, Sprite, UnknownDepth }
 import ./mirror { Mirror, Swing }
@@ -8,14 +8,23 @@ import ./picture { Picture }
 import ./rules { shade_seen }
 import ./scanner { Scanner }
 import ./screen { Eye, height, width }
+import ./slow_frame { SlowFrame }
 import ./sync { Fault, Lock, Status, fault_in }
-import ./timing { Reading }
+import ./timing { Microseconds, Reading }
 
 // What each eye saw in one swing of the mirrors.
 pub data Frame { left: Picture, right: Picture, status: Status }
 
 // The mirrors and the scanners are in the order of `Eye.all`.
-pub type Viewer { shifts: List<Int>, mirrors: [Mirror; 2], scanners: [Scanner; 2], lock: Lock }
+pub type Viewer {
+  shifts: List<Int>,
+  mirrors: [Mirror; 2],
+  scanners: [Scanner; 2],
+  lock: Lock,
+
+  // The frame that has been started, until it's finished.
+  slow: SlowFrame? = none,
+}
   claim @scanners[0].eye == :left and @scanners[1].eye == :right
 
 // `shifts` has a number for each depth, nearest first: how many columns further right the left eye
@@ -36,7 +45,8 @@ pub fn Viewer.new(take shifts: List<Int>) -> Viewer {
   }
 }
 
-// Runs one frame. Among sprites at one depth, later ones cover earlier ones.
+// Runs one frame. Among sprites at one depth, later ones cover earlier ones. It panics if a slow
+// frame hasn't been finished.
 pub fn Viewer.show(edit self, sprites: [Sprite]) -> Frame fails UnknownDepth {
   claim fails == sprites.any(sprite => not (0 <= sprite.depth < @shifts.size))
   claim if fails { identical(self, old self) }
@@ -48,8 +58,9 @@ pub fn Viewer.show(edit self, sprites: [Sprite]) -> Frame fails UnknownDepth {
       and every earlier in sprites[..at] { @shifts.get(earlier.depth) is not none }
   }
 
-  // The two exceptions are where the results of trigonometry become integers.
-  claim never panics except [Mirror.sense, tables.nearest_tick]
+  // The first two exceptions are where the results of trigonometry become integers.
+  claim never panics except [Mirror.sense, tables.nearest_tick, frame_is_unfinished]
+  claim before frame_is_unfinished { (old self).is_mid_frame() }
   claim terminates
 
   // In a lit frame, each eye sees just what rules.stet says, if its flashes land on their columns.
@@ -111,6 +122,7 @@ pub fn Viewer.show(edit self, sprites: [Sprite]) -> Frame fails UnknownDepth {
   claim never uses Layout.paint except [sweep]
   claim never uses Picture.expose except [sweep]
 
+  if @is_mid_frame() { frame_is_unfinished() }
   scene = Layout<Borrowed>.new(sprites, @shifts)
   left = @mirrors[0].sense()
   right = @mirrors[1].sense()
@@ -164,6 +176,39 @@ fn sweep(
     if actual.column_at(time) is some(x) { seen.expose(x, lights) }
   })
 }
+
+// Starts a slow frame, with its clock at 0. It's refused just as `show` would be.
+pub fn Viewer.start(edit self, sprites: [Sprite]) fails UnknownDepth {
+  if @is_mid_frame() { frame_is_unfinished() }
+  scene = Layout<Shared>.new(sprites, @shifts)
+  left = @mirrors[0].sense()
+  right = @mirrors[1].sense()
+  status = @lock.update(left, right)
+  @slow = SlowFrame.start(scene, status, left, right, edit @scanners)
+}
+
+// Whether a slow frame has been started, and hasn't been finished.
+pub fn Viewer.is_mid_frame(self) -> Bool { @slow is not none }
+
+// Moves the slow frame's clock on, as far as 20,000, and makes the flashes that it reaches.
+pub fn Viewer.step(edit self, duration: Microseconds) {
+  edit slow = @slow else no_frame_is_started()
+  slow.step(duration, edit @scanners, @mirrors)
+}
+
+// Runs what's left of the slow frame.
+pub fn Viewer.finish(edit self) -> Frame {
+  slow = @slow.take() else no_frame_is_started()
+  (left, right, status) = slow.finish(edit @scanners, @mirrors)
+  for edit swinging in @mirrors { swinging.advance() }
+  Frame { left, right, status }
+}
+
+// This can't be a failure, or a `require`, since either would ask more of the programs that only
+// call `show`.
+fn frame_is_unfinished() -> never { panic("a frame can't begin until the slow one is finished") }
+
+fn no_frame_is_started() -> never { panic("no slow frame has been started") }
 
 // Changes how a mirror swings, from the next frame on.
 pub fn Viewer.set_swing(edit self, eye: Eye, swing: Swing) {

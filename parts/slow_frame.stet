@@ -1,0 +1,88 @@
+// A frame that has a clock of its own, and can be stopped at any microsecond.
+
+import ./cells { Shared }
+import ./flash_table { FlashTable, flash_table }
+import ./layout { Layout }
+import ./mirror { Mirror }
+import ./picture { Picture }
+import ./scanner { Scanner }
+import ./screen { width }
+import ./sync { Status }
+import ./timing { Microseconds, Reading, Time, frame_period }
+
+// The sweeps are in the order of `Eye.all`. The columns that they flash stay in the viewer's
+// scanners, which are passed in with its mirrors.
+pub type SlowFrame { scene: Layout<Shared>, time: Time, status: Status, sweeps: [Sweep; 2] }
+
+// How far one eye has got.
+type Sweep {
+  // None while the frame is dark.
+  times: FlashTable? = none,
+  flashed: Size = 0,
+  seen: Picture,
+} where flashed <= width
+
+// `status` is what the lock made of the readings.
+pub fn SlowFrame.start(
+  take scene: Layout<Shared>,
+  status: Status,
+  left: Reading?,
+  right: Reading?,
+  edit scanners: [Scanner; 2],
+) -> SlowFrame {
+  var sweeps = [Sweep { seen: Picture.black() }, Sweep { seen: Picture.black() }]
+  if status is :lit {
+    sweeps[0].follow(left)
+    sweeps[1].follow(right)
+    scanners[0].build(scene, 0)
+    scanners[1].build(scene, 0)
+  }
+
+  SlowFrame { scene, time: 0, status, sweeps }
+}
+
+pub fn SlowFrame.step(
+  edit self,
+  duration: Microseconds,
+  edit scanners: [Scanner; 2],
+  mirrors: [Mirror; 2],
+) {
+  @time += min(duration, frame_period - @time)
+  @sweeps[0].run_until(@time, @scene, edit scanners[0], mirrors[0])
+  @sweeps[1].run_until(@time, @scene, edit scanners[1], mirrors[1])
+}
+
+// Makes every flash that's left, and returns the left picture, the right one and the status.
+pub fn SlowFrame.finish(
+  take self,
+  edit scanners: [Scanner; 2],
+  mirrors: [Mirror; 2],
+) -> (Picture, Picture, Status) {
+  @sweeps[0].run_until(Int.max_value(), @scene, edit scanners[0], mirrors[0])
+  @sweeps[1].run_until(Int.max_value(), @scene, edit scanners[1], mirrors[1])
+  (@sweeps[0].seen, @sweeps[1].seen, @status)
+}
+
+// Times the flashes that are left by the reading of a mirror that's in step.
+fn Sweep.follow(edit self, reading: Reading?) {
+  @times = flash_table(reading else panic("a mirror in step has a reading"))
+}
+
+fn Sweep.next_due(self) -> i32? {
+  if @times is some(times) and @flashed < width { times[@flashed] } else { none }
+}
+
+// As in a whole frame, the table times each flash, and the mirror decides where it lands.
+fn Sweep.run_until(
+  edit self,
+  now: Int,
+  scene: Layout<Shared>,
+  edit scanner: Scanner,
+  actual: Mirror,
+) {
+  while @next_due() is some(due) and due <= now {
+    if actual.column_at(due) is some(x) { @seen.expose(x, scanner.lights(@flashed)) }
+    @flashed += 1
+    if @flashed < width { scanner.build(scene, @flashed) }
+  }
+}
