@@ -7,11 +7,14 @@ pub module
 import ./parts/art
 import ./parts/layout
 import ./parts/mirror
+import ./parts/pause
 import ./parts/picture
 import ./parts/screen
 import ./parts/sync
 import ./parts/timing
 import ./parts/viewer
+
+pub type Time = timing.Time
 
 pub type Viewer = viewer.Viewer
 
@@ -35,6 +38,10 @@ pub type Fault = sync.Fault
 
 // A frame in slow motion.
 pub type Microseconds = timing.Microseconds
+pub type Pause = pause.Pause
+pub type Progress = pause.Progress
+pub type LastColumn = pause.LastColumn
+pub type NextColumn = pause.NextColumn
 
 // What can be done to the mirrors.
 pub type Eye = screen.Eye

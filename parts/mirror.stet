@@ -33,10 +33,17 @@ pub fn Mirror.sense(self) -> Reading? {
 }
 
 // Returns the column where the eye sees a flash, or none if that's outside the picture.
-pub fn Mirror.column_at(self, time: i32) -> X? {
+pub fn Mirror.column_at(self, time: i32) -> X? { try @aim(time).to_int(0, width - 1) }
+
+// Returns the column that the mirror points at, even if that's outside the picture.
+pub fn Mirror.points_at(self, time: i32) -> Int {
+  @aim(time).to_int() else panic("a cosine is at most 1")
+}
+
+fn Mirror.aim(self, time: i32) -> F64 {
   angle = tau * F64(Int(time) - @lag) / F64(@swing.period)
   position = F64(@swing.reach) * angle.cos()
-  try (position + F64(width / 2)).floor().to_int(0, width - 1)
+  (position + F64(width / 2)).floor()
 }
 
 // Makes the mirror later by some microseconds, or earlier if they're negative.

@@ -18,6 +18,14 @@ test "any mirror can be sensed, flashed at and advanced" (start: Mirror, time: i
   mirror.advance()
 }
 
+test "a mirror points at where its flash is seen, and no further than its reach" (
+  mirror: Mirror,
+  time: i32,
+) {
+  expect X.of(mirror.points_at(time)) == mirror.column_at(time)
+  expect (mirror.points_at(time) - 192).abs() <= mirror.swing.reach
+}
+
 test "the mirror sweeps from left to right, and is fastest in the middle" {
   mirror = Mirror {}
   expect mirror.column_at(10_000) is none and mirror.column_at(20_000) is none

@@ -4,11 +4,12 @@ import ./cells { Shared }
 import ./flash_table { FlashTable, flash_table }
 import ./layout { Layout }
 import ./mirror { Mirror }
+import ./pause { LastColumn, NextColumn, Pause, Progress }
 import ./picture { Picture }
 import ./scanner { Scanner }
 import ./screen { width }
 import ./sync { Status }
-import ./timing { Microseconds, Reading, Time, frame_period }
+import ./timing { Microseconds, Reading, Time, build_time, frame_period }
 
 // The sweeps are in the order of `Eye.all`. The columns that they flash stay in the viewer's
 // scanners, which are passed in with its mirrors.
@@ -19,6 +20,10 @@ type Sweep {
   // None while the frame is dark.
   times: FlashTable? = none,
   flashed: Size = 0,
+
+  // When the next column will have been built.
+  ready_at: Int = build_time,
+
   seen: Picture,
 } where flashed <= width
 
@@ -52,6 +57,15 @@ pub fn SlowFrame.step(
   @sweeps[1].run_until(@time, @scene, edit scanners[1], mirrors[1])
 }
 
+pub fn SlowFrame.look(self, scanners: [Scanner; 2], mirrors: [Mirror; 2]) -> Pause {
+  Pause {
+    time: @time,
+    status: @status,
+    left: @sweeps[0].progress(@time, scanners[0], mirrors[0]),
+    right: @sweeps[1].progress(@time, scanners[1], mirrors[1]),
+  }
+}
+
 // Makes every flash that's left, and returns the left picture, the right one and the status.
 pub fn SlowFrame.finish(
   take self,
@@ -83,6 +97,28 @@ fn Sweep.run_until(
   while @next_due() is some(due) and due <= now {
     if actual.column_at(due) is some(x) { @seen.expose(x, scanner.lights(@flashed)) }
     @flashed += 1
+    @ready_at = Int(due) + build_time
     if @flashed < width { scanner.build(scene, @flashed) }
   }
+}
+
+fn Sweep.progress(self, now: Time, scanner: Scanner, actual: Mirror) -> Progress {
+  Progress {
+    mirror_at: actual.points_at(i32(now)),
+    flashed: @flashed,
+    picture: @seen,
+    last: @last_column(scanner),
+    next: @next_column(now, scanner),
+  }
+}
+
+fn Sweep.last_column(self, scanner: Scanner) -> LastColumn? {
+  if @times is none or @flashed == 0 { return none }
+  LastColumn { number: @flashed - 1, lights: scanner.lights(@flashed - 1) }
+}
+
+fn Sweep.next_column(self, now: Time, scanner: Scanner) -> NextColumn? {
+  due = try @next_due()
+  lights = if now >= @ready_at { copy scanner.lights(@flashed) } else { none }
+  NextColumn { number: @flashed, due, lights }
 }

@@ -4,6 +4,7 @@ import ./cells { Borrowed, Shared }
 import ./flash_table as tables { FlashTable, flash_table }
 import ./layout { Layout, Sprite, UnknownDepth }
 import ./mirror { Mirror, Swing }
+import ./pause { Pause }
 import ./picture { Picture }
 import ./rules { shade_seen }
 import ./scanner { Scanner }
@@ -194,6 +195,12 @@ pub fn Viewer.is_mid_frame(self) -> Bool { @slow is not none }
 pub fn Viewer.step(edit self, duration: Microseconds) {
   edit slow = @slow else no_frame_is_started()
   slow.step(duration, edit @scanners, @mirrors)
+}
+
+// Returns the slow frame as it stands.
+pub fn Viewer.look(self) -> Pause {
+  slow = @slow else no_frame_is_started()
+  slow.look(@scanners, @mirrors)
 }
 
 // Runs what's left of the slow frame.

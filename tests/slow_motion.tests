@@ -2,7 +2,9 @@
 
 import sim
 import tasks
-import ../mirrorscope { Art, Eye, Frame, Microseconds, Sprite, Swing, UnknownDepth, Viewer }
+import ../mirrorscope {
+  Art, Eye, Frame, Microseconds, Picture, Progress, Sprite, Swing, UnknownDepth, Viewer,
+}
 import ../parts/model { mixed_shifts, random_scene }
 
 // The scene of README.md's example.
@@ -26,6 +28,85 @@ fn paused_at(time: Microseconds) -> Viewer {
   viewer.start(scene())
   viewer.step(time)
   viewer
+}
+
+fn top_row(seen: Picture) -> Text { seen.to_rows()[..11].map(shade => shade.hex(1)).join("") }
+
+fn is_dark(eye: Progress) -> Bool {
+  eye.picture.is_black() and eye.last is none and eye.next is none
+}
+
+test "column 0 takes 8 microseconds to build" {
+  expect paused_at(each(0, 7)).look().left.next is some(unbuilt) and unbuilt.lights is none
+  expect paused_at(8).look().left.next is some(built) and built.lights?.first() == 1
+}
+
+test "case 1: nothing flashes until the clock reaches column 0's time" {
+  pause = paused_at(12_796).look()
+  expect pause.time == 12_796 and pause.status == :lit
+  for eye in [pause.left, pause.right] {
+    expect eye.flashed == 0 and eye.picture.is_black() and eye.last is none
+    expect eye.next is some(next)
+      and next.number == 0
+      and next.due == 12_797
+      and next.lights is not none
+  }
+
+  expect paused_at(12_797).look().left.flashed == 1
+}
+
+test "case 1: a pause shows the picture so far, the last column and the next" {
+  var viewer = paused_at(12_838)
+  pause = viewer.look()
+  expect top_row(pause.left.picture) == "12340000000"
+  expect top_row(pause.right.picture) == "12ff0000000"
+  for (eye, top_light) in [(pause.left, 4), (pause.right, 15)] {
+    expect eye.flashed == 4
+    expect eye.last is some(last) and last.number == 3 and last.lights[0] == top_light
+    expect eye.next is some(next) and next.number == 4 and next.due == 12_851
+  }
+
+  viewer.step(7)
+  building = viewer.look()
+  viewer.step(1)
+  built = viewer.look()
+  expect building.time == 12_845 and built.time == 12_846
+  for eye in [building.left, building.right] {
+    expect eye.next is some(next) and next.lights is none
+  }
+
+  expect built.left.next?.lights?.first() == 5 and built.right.next?.lights?.first() == 15
+}
+
+test "case 2: the mirrors can be followed outside the picture, and the clock stops at 20,000" {
+  var viewer = paused_at(0)
+  for (duration, column) in [(0, 492), (10_000, -108), (5005, 192)] {
+    viewer.step(duration)
+    expect viewer.look().left.mirror_at == column and viewer.look().right.mirror_at == column
+  }
+
+  viewer.step(1_000_000)
+  pause = viewer.look()
+  expect pause.time == 20_000
+  for eye in [pause.left, pause.right] {
+    expect eye.flashed == 384 and eye.last?.number == 383 and eye.next is none
+  }
+
+  frame = viewer.finish()
+  expect frame.status == :lit and frame == usual_frame()
+  expect top_row(frame.left) == "123456fffab" and top_row(frame.right) == "12fff6789ab"
+}
+
+test "the mirrors swing in a dark frame, but there's nothing else to see" {
+  var viewer = new_viewer()
+  _ = viewer.show(scene())
+  viewer.knock(:right, 5000)
+  viewer.start(scene())
+  viewer.step(15_005)
+  pause = viewer.look()
+  expect pause.status is :lost(_) and is_dark(pause.left) and is_dark(pause.right)
+  expect pause.left.flashed == 0 and pause.right.flashed == 0
+  expect pause.left.mirror_at == 192 and pause.right.mirror_at == -108
 }
 
 test "case 2: a frame is the same if it's finished at once, or after any steps" {
@@ -58,7 +139,7 @@ test "a slow frame keeps the sprites that it started with" {
   expect viewer.finish() == usual_frame()
 }
 
-type Call = show | start | step | finish
+type Call = show | start | step | look | finish
 
 // Makes the call on a copy of the viewer.
 fn panics(viewer: Viewer, call: Call) -> Bool {
@@ -68,6 +149,7 @@ fn panics(viewer: Viewer, call: Call) -> Bool {
       :show => _ = misused.show([]) catch _ { return false }
       :start => misused.start([]) catch _ {}
       :step => misused.step(1)
+      :look => _ = misused.look()
       :finish => _ = misused.finish()
     }
 
@@ -82,11 +164,11 @@ test "no other frame can begin until a slow one is finished, even once its clock
   expect panics(paused_at(each(0, 20_000)), each(Call.show, Call.start))
 }
 
-test "a frame can't be stepped or finished unless it has been started" {
+test "a frame can't be stepped, looked at or finished unless it has been started" {
   sim.allow_panics(1)
   var viewer = paused_at(0)
   _ = viewer.finish()
-  expect panics(each(new_viewer(), viewer), each(Call.step, Call.finish))
+  expect panics(each(new_viewer(), viewer), each(Call.step, Call.look, Call.finish))
 }
 
 type SomeReach = Int where 215 <= it <= 405
@@ -116,7 +198,10 @@ test "slow and whole frames mix freely" (seed: Int, turns: [Turn; 6]) {
 
     if turn.is_slow {
       mixed.start(sprites)
-      for duration in turn.steps { mixed.step(duration) }
+      for duration in turn.steps {
+        mixed.step(duration)
+        _ = mixed.look()
+      }
     }
 
     frame = if turn.is_slow { mixed.finish() } else { mixed.show(sprites) }
