@@ -14,8 +14,6 @@ import ./parts/sync
 import ./parts/timing
 import ./parts/viewer
 
-pub type Time = timing.Time
-
 pub type Viewer = viewer.Viewer
 
 // What goes in.
@@ -37,6 +35,7 @@ pub type Faults = sync.Faults
 pub type Fault = sync.Fault
 
 // A frame in slow motion.
+pub type Time = timing.Time
 pub type Microseconds = timing.Microseconds
 pub type Pause = pause.Pause
 pub type Progress = pause.Progress

@@ -7,8 +7,8 @@ import ./mirror { Mirror }
 import ./pause { LastColumn, NextColumn, Pause, Progress }
 import ./picture { Picture }
 import ./scanner { Scanner }
-import ./screen { width }
-import ./sync { Status }
+import ./screen { Eye, width }
+import ./sync { Fault, Faults, Lock, Status, fault_in }
 import ./timing { Microseconds, Reading, Time, build_time, frame_period }
 
 // The sweeps are in the order of `Eye.all`. The columns that they flash stay in the viewer's
@@ -21,7 +21,7 @@ type Sweep {
   times: FlashTable? = none,
   flashed: Size = 0,
 
-  // When the next column will have been built.
+  // When the next column will have been built. A new table doesn't change it.
   ready_at: Int = build_time,
 
   seen: Picture,
@@ -57,6 +57,27 @@ pub fn SlowFrame.step(
   @sweeps[1].run_until(@time, @scene, edit scanners[1], mirrors[1])
 }
 
+// Judges a mirror that has just been upset, by its new reading.
+pub fn SlowFrame.judge(edit self, eye: Eye, reading: Reading?, edit lock: Lock) {
+  if @status is :lost(_) { return }
+
+  var fault: Fault? = fault_in(reading)
+  if fault is none and @status is :lit {
+    edit sweep = @sweeps[Int(eye)]
+    sweep.follow(reading)
+    if sweep.is_too_late(@time) { fault = :too_fast }
+  }
+
+  if fault is none { return }
+  @status = lock.lose(match eye {
+    :left => Faults { left: fault, right: none }
+    :right => Faults { left: none, right: fault }
+  })
+
+  @sweeps[0].go_dark()
+  @sweeps[1].go_dark()
+}
+
 pub fn SlowFrame.look(self, scanners: [Scanner; 2], mirrors: [Mirror; 2]) -> Pause {
   Pause {
     time: @time,
@@ -84,6 +105,16 @@ fn Sweep.follow(edit self, reading: Reading?) {
 
 fn Sweep.next_due(self) -> i32? {
   if @times is some(times) and @flashed < width { times[@flashed] } else { none }
+}
+
+// Whether the next flash can't be made, because its time has gone or its column won't be ready.
+fn Sweep.is_too_late(self, now: Time) -> Bool {
+  @next_due() is some(due) and (due <= now or due < @ready_at)
+}
+
+fn Sweep.go_dark(edit self) {
+  @times = none
+  @seen = Picture.black()
 }
 
 // As in a whole frame, the table times each flash, and the mirror decides where it lands.

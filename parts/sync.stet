@@ -45,12 +45,14 @@ pub fn Lock.update(edit self, left: Reading?, right: Reading?) -> Status {
   claim @frames_to_wait == if are_in_step { max(old @frames_to_wait - 1, 0) } else { relock_frames }
 
   faults = Faults { left: fault_in(left), right: fault_in(right) }
-  if faults.left is not none or faults.right is not none {
-    @frames_to_wait = relock_frames
-    return :lost(faults)
-  }
-
+  if faults.left is not none or faults.right is not none { return @lose(faults) }
   if @frames_to_wait == 0 { return :lit }
   @frames_to_wait -= 1
   :relocking
+}
+
+// Loses the present frame, and starts the wait to relock over again.
+pub fn Lock.lose(edit self, faults: Faults) -> Status {
+  @frames_to_wait = relock_frames
+  :lost(faults)
 }

@@ -217,12 +217,12 @@ fn frame_is_unfinished() -> never { panic("a frame can't begin until the slow on
 
 fn no_frame_is_started() -> never { panic("no slow frame has been started") }
 
-// Changes how a mirror swings, from the next frame on.
+// Changes how a mirror swings. Like the next two, it takes effect at once in a slow frame.
 pub fn Viewer.set_swing(edit self, eye: Eye, swing: Swing) {
   claim @mirror_of(eye) == Mirror { ..(old self).mirror_of(eye), swing }
   claim @differs_only_in_mirror(old self, eye)
 
-  @mirrors[Int(eye)].swing = swing
+  @upset(eye, Mirror { ..@mirrors[Int(eye)], swing })
 }
 
 // Makes a mirror late by some microseconds, or early if they're negative. It then works its way
@@ -231,18 +231,25 @@ pub fn Viewer.knock(edit self, eye: Eye, delay: Int) {
   claim @mirror_of(eye).is_knocked_from((old self).mirror_of(eye), delay)
   claim @differs_only_in_mirror(old self, eye)
 
-  @mirrors[Int(eye)].knock(delay)
+  var knocked = copy @mirrors[Int(eye)]
+  knocked.knock(delay)
+  @upset(eye, knocked)
 }
 
 pub fn Viewer.set_sensor_covered(edit self, eye: Eye, is_covered: Bool) {
   claim @mirror_of(eye) == Mirror { ..(old self).mirror_of(eye), is_sensor_covered: is_covered }
   claim @differs_only_in_mirror(old self, eye)
 
-  @mirrors[Int(eye)].is_sensor_covered = is_covered
+  @upset(eye, Mirror { ..@mirrors[Int(eye)], is_sensor_covered: is_covered })
+}
+
+fn Viewer.upset(edit self, eye: Eye, changed: Mirror) {
+  @mirrors[Int(eye)] = changed
+  if edit @slow is some(slow) { slow.judge(eye, changed.sense(), edit @lock) }
 }
 
 // Returns when each column would flash in the next frame, in microseconds from its beat, or none if
-// that eye's mirror is out of step.
+// that eye's mirror is out of step. During a slow frame, it's that frame's table as it stands.
 pub fn Viewer.flash_times(self, eye: Eye) -> [i32; width]? {
   reading = try @mirrors[Int(eye)].sense()
   if fault_in(reading) is none { flash_table(reading) } else { none }

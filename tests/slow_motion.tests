@@ -3,7 +3,8 @@
 import sim
 import tasks
 import ../mirrorscope {
-  Art, Eye, Frame, Microseconds, Picture, Progress, Sprite, Swing, UnknownDepth, Viewer,
+  Art, Eye, Fault, Faults, Frame, Microseconds, Picture, Progress, Sprite, Status, Swing,
+  UnknownDepth, Viewer,
 }
 import ../parts/model { mixed_shifts, random_scene }
 
@@ -137,6 +138,145 @@ test "a slow frame keeps the sprites that it started with" {
   viewer.start(sprites)
   sprites.clear()
   expect viewer.finish() == usual_frame()
+}
+
+fn lost(left: Fault? = none, right: Fault? = none) -> Status { :lost(Faults { left, right }) }
+
+// Checks that the frame is lost and dark now, and finishes that way.
+fn expect_lost(edit viewer: Viewer, status: Status) {
+  pause = viewer.look()
+  expect pause.status == status and is_dark(pause.left) and is_dark(pause.right)
+  frame = viewer.finish()
+  expect frame.status == status and frame.left.is_black() and frame.right.is_black()
+}
+
+// Shows some whole frames, and returns their statuses.
+fn watch(edit viewer: Viewer, frames: Int) -> Text {
+  var words = List<Text>()
+  for _ in 0..frames {
+    words.push(match viewer.show(scene()).status {
+      :lit => "lit"
+      :lost(_) => "lost"
+      :relocking => "relocking"
+    })
+  }
+
+  words.join(" ")
+}
+
+test "case 3: covering a sensor darkens both eyes at once, and uncovering it doesn't undo that" {
+  var viewer = new_viewer()
+  viewer.knock(:right, 400)
+  viewer.start(scene())
+  viewer.step(13_000)
+  expect viewer.look().left.flashed == 16 and viewer.look().right.flashed == 0
+
+  viewer.set_sensor_covered(:right, true)
+  pause = viewer.look()
+  expect pause.status == lost(right: :no_signal) and is_dark(pause.left) and is_dark(pause.right)
+
+  viewer.set_sensor_covered(:right, false)
+  expect_lost(edit viewer, lost(right: :no_signal))
+  expect watch(edit viewer, 3) == "relocking relocking lit"
+}
+
+test "case 4: a small knock only delays that eye's flashes" {
+  var viewer = paused_at(15_000)
+  expect viewer.look().left.flashed == 192 and viewer.look().right.flashed == 192
+
+  viewer.knock(:left, 100)
+  expect viewer.look().left.mirror_at == 182 and viewer.look().left.next?.due == 15_105
+
+  viewer.step(105)
+  expect viewer.look().left.flashed == 193 and viewer.look().right.flashed == 202
+  expect viewer.finish() == usual_frame()
+
+  viewer.start(scene())
+  expect viewer.look().left.next?.due == 12_847
+}
+
+test "case 5: a mirror can be knocked early, while its next flash can still be made" {
+  (time, delay, due) = each((15_000, -2, 15_003), (5000, -500, 12_297))
+  var viewer = paused_at(time)
+  viewer.knock(:left, delay)
+  expect viewer.look().left.next?.due == due
+  expect viewer.finish() == usual_frame()
+}
+
+test "case 5: a microsecond more loses the frame" {
+  (time, delay, fault) =
+    each((15_000, -3, Fault.too_fast), (15_004, -1, Fault.too_fast), (5000, -501, Fault.off_beat))
+  var viewer = paused_at(time)
+  viewer.knock(:left, delay)
+  expect_lost(edit viewer, lost(left: fault))
+}
+
+test "case 6: a narrower swing moves the flashes that are left" {
+  var viewer = paused_at(16_000)
+  viewer.set_swing(:left, Swing { reach: 250 })
+  expect viewer.look().left.next is some(next) and next.number == 285 and next.due == 16_220
+
+  viewer.step(1776)
+  expect viewer.look().left.next is some(last) and last.number == 383 and last.due == 17_777
+  expect viewer.finish() == usual_frame()
+}
+
+test "case 6: before the middle, the same change is too fast" {
+  var viewer = paused_at(14_000)
+  expect viewer.look().left.next?.number == 99
+  viewer.set_swing(:left, Swing { reach: 250 })
+  expect viewer.flash_times(:left) is some(times) and times[99] == 13_794
+  expect_lost(edit viewer, lost(left: :too_fast))
+  expect watch(edit viewer, 3) == "relocking relocking lit"
+}
+
+test "case 7: a frame can be lost after its last flash" {
+  var viewer = paused_at(19_000)
+  expect viewer.look().left.picture == usual_frame().left
+  expect viewer.look().right.picture == usual_frame().right
+
+  viewer.knock(:left, 2000)
+  expect_lost(edit viewer, lost(left: :off_beat))
+  expect watch(edit viewer, 4) == "lost relocking relocking lit"
+}
+
+test "case 8: a relocking frame has no flash to miss, but a fault loses it" {
+  var viewer = new_viewer()
+  viewer.set_sensor_covered(:left, true)
+  expect watch(edit viewer, 1) == "lost"
+  viewer.set_sensor_covered(:left, false)
+  expect watch(edit viewer, 1) == "relocking"
+
+  viewer.start(scene())
+  viewer.step(15_000)
+  viewer.knock(:left, -100)
+  pause = viewer.look()
+  expect pause.status == :relocking and is_dark(pause.left) and is_dark(pause.right)
+  expect pause.left.flashed == 0 and pause.right.flashed == 0
+
+  viewer.set_sensor_covered(:right, true)
+  viewer.set_sensor_covered(:right, false)
+  expect_lost(edit viewer, lost(right: :no_signal))
+  expect watch(edit viewer, 3) == "relocking relocking lit"
+}
+
+test "a lost frame keeps its first faults and its count of flashes" {
+  var viewer = paused_at(15_000)
+  viewer.set_swing(:right, Swing { period: 21_000 })
+  viewer.set_sensor_covered(each(Eye.all), true)
+  viewer.step(5000)
+  expect viewer.look().left.flashed == 192 and viewer.look().right.flashed == 192
+  expect_lost(edit viewer, lost(right: :off_pace))
+}
+
+test "a column is built 8 microseconds after the flash that really came before it" {
+  // Column 191 flashed at 14,995, though the new table has it at 15,095.
+  var viewer = paused_at(15_000)
+  viewer.knock(:left, 100)
+  viewer.step(2)
+  expect viewer.look().left.next is some(next) and next.lights is none
+  viewer.step(1)
+  expect viewer.look().left.next?.lights is not none
 }
 
 type Call = show | start | step | look | finish
