@@ -1,4 +1,4 @@
-// Times whole frames. The real viewer would have 20 ms for each.
+// Times whole frames, and then slow ones. The real viewer would have 20 ms for each.
 
 import random
 import extra/timing
@@ -35,6 +35,15 @@ fn main() {
         viewer.set_swing(:left, Swing { reach })
         viewer.set_swing(:right, Swing { reach: reach + 40 })
         viewer.show(sprites).left.get(200, 100)
+      })
+    }
+
+    for (name, sprites) in scenes {
+      bench.time("{name}, in 20,000 steps", reaches, reach => {
+        viewer.set_swing(:left, Swing { reach })
+        viewer.start(sprites)
+        for _ in 0..20_000 { viewer.step(1) }
+        viewer.finish().left.get(200, 100)
       })
     }
   })

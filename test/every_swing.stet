@@ -27,6 +27,8 @@ fn problem_with(eye: Eye, swing: Swing, lag: Int) -> Text? {
     if x > 0 and time - times[x - 1] < 8 { return "there's no time to build column {x}" }
   }
 
+  // Any lag that's in step leaves time to build column 0, and the last flash within the frame.
+  if times[0] - lag - 500 < 8 or times[383] - lag + 500 > 20_000 { return "it leaves its frame" }
   none
 }
 
