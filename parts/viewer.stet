@@ -23,8 +23,9 @@ pub type Viewer {
   scanners: [Scanner; 2],
   lock: Lock,
 
-  // The frame that has been started, until it's finished.
-  slow: SlowFrame? = none,
+  // The frame that has been started, until it's finished. Without the Box, whole frames of large
+  // sprites measured a fifth slower.
+  slow: Box<SlowFrame>? = none,
 }
   claim @scanners[0].eye == :left and @scanners[1].eye == :right
 
@@ -185,7 +186,7 @@ pub fn Viewer.start(edit self, sprites: [Sprite]) fails UnknownDepth {
   left = @mirrors[0].sense()
   right = @mirrors[1].sense()
   status = @lock.update(left, right)
-  @slow = SlowFrame.start(scene, status, left, right, edit @scanners)
+  @slow = Box.of(SlowFrame.start(scene, status, left, right, edit @scanners))
 }
 
 // Whether a slow frame has been started, and hasn't been finished.
