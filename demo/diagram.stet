@@ -131,7 +131,7 @@ fn draw_holder(edit canvas: Canvas, left: Int, title: Str, number: Int?) {
   canvas.write(left + 5, 134, "column", gray, scale: 1)
   canvas.fill(left - 1, picture_top - 1, light_width + 2, 2 * height + 2, gray)
   canvas.fill(left, picture_top, light_width, 2 * height, paper)
-  canvas.write(left, 606, if number is some(n) { "{n}" } else { "None" }, white)
+  canvas.write(left, 606, if number is some(n) { "{n}" } else { "-" }, white)
 }
 
 fn draw_lights(edit canvas: Canvas, left: Int, lights: [u8]) {

@@ -1,9 +1,11 @@
 // Films an aquarium through the viewer, while one mirror drifts and the other gets knocked. It
-// saves three GIFs in the current folder.
+// saves three GIFs of that in the current folder, and a fourth of two frames in slow motion.
 
 import io
 import ./aquarium
+import ./diagram { diagram_height, diagram_width }
 import ./gif { Color, Gif }
+import ./slow_film
 import ../mirrorscope { Frame, Picture, Status, Swing, Viewer, height, width }
 
 const knock_frame = 130
@@ -46,6 +48,15 @@ fn describe(status: Status) -> Text {
   }
 }
 
+fn slow_motion() -> Gif {
+  var slow = Gif.new(diagram_width, diagram_height, diagram.palette(amber))
+  for shot in slow_film.shots() {
+    slow.add(diagram.draw(shot.pause, shot.caption), shot.centiseconds)
+  }
+
+  slow
+}
+
 fn main() {
   var viewer = Viewer.new(aquarium.shifts), last_status: Status? = none
   var glasses = Gif.new(width, height, red_and_cyan), pair = Gif.new(2 * width, height, amber)
@@ -71,5 +82,6 @@ fn main() {
   io.save("glasses.gif", glasses.finish())
   io.save("pair.gif", pair.finish())
   io.save("wiggle.gif", wiggle.finish())
-  Console.print("Saved glasses.gif, pair.gif and wiggle.gif.")
+  io.save("slow.gif", slow_motion().finish())
+  Console.print("Saved glasses.gif, pair.gif, wiggle.gif and slow.gif.")
 }
