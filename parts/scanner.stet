@@ -40,6 +40,10 @@ pub fn Scanner.sweep(
       @columns[x % 2][y] == layout.shade_at(@eye, x, y) or x == width
     }
 
+    invariant every y in 0..height {
+      x == 0 or @columns[(x + 1) % 2][y] == layout.shade_at(@eye, x - 1, y)
+    }
+
     flash(x, times[x], @lights(x))
     if x + 1 < width { @build(layout, x + 1) }
   }

@@ -35,6 +35,8 @@ pub fn SlowFrame.start(
   right: Reading?,
   edit scanners: [Scanner; 2],
 ) -> SlowFrame {
+  proved require if status is :lit { fault_in(left) is none and fault_in(right) is none }
+
   var sweeps = [Sweep { seen: Picture.black() }, Sweep { seen: Picture.black() }]
   if status is :lit {
     sweeps[0].follow(left)
@@ -100,6 +102,8 @@ pub fn SlowFrame.finish(
 
 // Times the flashes that are left by the reading of a mirror that's in step.
 fn Sweep.follow(edit self, reading: Reading?) {
+  proved require fault_in(reading) is none
+
   @times = flash_table(reading else panic("a mirror in step has a reading"))
 }
 

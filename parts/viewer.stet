@@ -295,10 +295,15 @@ spec fn Viewer.mirror_of(self, eye: Eye) -> Mirror {
   if eye is :left { @mirrors[0] } else { @mirrors[1] }
 }
 
+// In a slow frame, an upset also has that frame judged again, which can set the wait to relock.
 spec fn Viewer.differs_only_in_mirror(self, before: Viewer, eye: Eye) -> Bool {
   other = if eye is :left { Eye.right } else { Eye.left }
   @mirror_of(other) == before.mirror_of(other)
-    and identical(self, Viewer { ..before, mirrors: @mirrors })
+    and if before.slow is none {
+      identical(self, Viewer { ..before, mirrors: @mirrors })
+    } else {
+      identical(self, Viewer { ..before, mirrors: @mirrors, lock: @lock, slow: @slow })
+    }
 }
 
 // The limits are written out here as README.md gives them, so that a slip in the controller's own
