@@ -53,3 +53,8 @@ pub fn Scanner.sweep(
 pub spec fn Scanner.differs_only_in_columns(self, before: Scanner) -> Bool {
   identical(self, Scanner { ..before, columns: [@columns[0], @columns[1]] })
 }
+
+// Its buffer for column x has that column of the layout.
+pub spec fn Scanner.holds<C: Cells>(self, layout: Layout<C>, x: X) -> Bool {
+  every y in 0..height { @columns[x % 2][y] == layout.shade_at(@eye, x, y) }
+}

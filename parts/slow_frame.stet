@@ -7,24 +7,37 @@ import ./mirror { Mirror }
 import ./pause { LastColumn, NextColumn, Pause, Progress }
 import ./picture { Picture }
 import ./scanner { Scanner }
-import ./screen { Eye, width }
+import ./screen { Eye, height, width }
 import ./sync { Fault, Faults, Lock, Status, fault_in }
 import ./timing { Microseconds, Reading, Time, build_time, frame_period }
 
 // The sweeps are in the order of `Eye.all`. The columns that they flash stay in the viewer's
 // scanners, which are passed in with its mirrors.
-pub type SlowFrame { scene: Layout<Shared>, time: Time, status: Status, sweeps: [Sweep; 2] }
+pub type SlowFrame {
+  pub readonly scene: Layout<Shared>,
+  pub readonly time: Time,
+  pub readonly status: Status,
+  pub readonly sweeps: [Sweep; 2],
+}
+  // Both eyes can flash, or else neither can and both are black.
+  claim every sweep in @sweeps {
+    if @status is :lit {
+      sweep.times is not none
+    } else {
+      sweep.times is none and sweep.seen.is_black()
+    }
+  }
 
 // How far one eye has got.
-type Sweep {
+pub type Sweep {
   // None while the frame is dark.
-  times: FlashTable? = none,
-  flashed: Size = 0,
+  pub readonly times: FlashTable? = none,
+  pub readonly flashed: Size = 0,
 
   // When the next column will have been built. A new table doesn't change it.
-  ready_at: Int = build_time,
+  pub readonly ready_at: Int = build_time,
 
-  seen: Picture,
+  pub readonly seen: Picture,
 } where flashed <= width
 
 // `status` is what the lock made of the readings.
@@ -54,6 +67,8 @@ pub fn SlowFrame.step(
   edit scanners: [Scanner; 2],
   mirrors: [Mirror; 2],
 ) {
+  proved require @is_held_by(scanners)
+
   @time += min(duration, frame_period - @time)
   @sweeps[0].run_until(@time, @scene, edit scanners[0], mirrors[0])
   @sweeps[1].run_until(@time, @scene, edit scanners[1], mirrors[1])
@@ -95,6 +110,8 @@ pub fn SlowFrame.finish(
   edit scanners: [Scanner; 2],
   mirrors: [Mirror; 2],
 ) -> (Picture, Picture, Status) {
+  proved require @is_held_by(scanners)
+
   @sweeps[0].run_until(Int.max_value(), @scene, edit scanners[0], mirrors[0])
   @sweeps[1].run_until(Int.max_value(), @scene, edit scanners[1], mirrors[1])
   (@sweeps[0].seen, @sweeps[1].seen, @status)
@@ -129,7 +146,20 @@ fn Sweep.run_until(
   edit scanner: Scanner,
   actual: Mirror,
 ) {
+  proved require @is_held_by(scanner, scene)
+  claim @is_held_by(scanner, scene) and scanner.differs_only_in_columns(old scanner)
+  claim @has_run_from(old self, now)
+  claim never allocates
+
+  // A column isn't built until all those before it have been flashed, and it's the next to flash.
+  claim before Layout.paint(_, _, x, _) { x == old @flashed + Mirror.column_at.calls.size }
+
   while @next_due() is some(due) and due <= now {
+    invariant @is_held_by(scanner, scene) and scanner.differs_only_in_columns(old scanner)
+    invariant @flashed == old @flashed + Mirror.column_at.calls.size
+    invariant @has_flashed_since(old self, now)
+    decreases width - @flashed
+
     if actual.column_at(due) is some(x) { @seen.expose(x, scanner.lights(@flashed)) }
     @flashed += 1
     @ready_at = Int(due) + build_time
@@ -156,4 +186,30 @@ fn Sweep.next_column(self, now: Time, scanner: Scanner) -> NextColumn? {
   due = try @next_due()
   lights = if now >= @ready_at { copy scanner.lights(@flashed) } else { none }
   NextColumn { number: @flashed, due, lights }
+}
+
+// Each scanner's two columns are the one that flashed last and the one that's next.
+pub spec fn SlowFrame.is_held_by(self, scanners: [Scanner; 2]) -> Bool {
+  @sweeps[0].is_held_by(scanners[0], @scene) and @sweeps[1].is_held_by(scanners[1], @scene)
+}
+
+spec fn Sweep.is_held_by(self, scanner: Scanner, scene: Layout<Shared>) -> Bool {
+  @times is none
+    or ((@flashed == 0 or scanner.holds(scene, @flashed - 1))
+      and (@flashed == width or scanner.holds(scene, @flashed)))
+}
+
+// It has made the flashes whose times the clock has reached, and no others.
+pub spec fn Sweep.has_run_from(self, before: Sweep, now: Int) -> Bool {
+  @has_flashed_since(before, now)
+    and if @times is some(times) and @flashed < width { times[@flashed] > now }
+}
+
+spec fn Sweep.has_flashed_since(self, before: Sweep, now: Int) -> Bool {
+  if @flashed == before.flashed { return identical(self, before) }
+  times = before.times else return false
+  identical(self, Sweep { ..before, flashed: @flashed, ready_at: @ready_at, seen: @seen })
+    and @flashed > before.flashed
+    and @ready_at == times[@flashed - 1] + 8
+    and every x in before.flashed..@flashed { times[x] <= now }
 }

@@ -4,11 +4,11 @@ import ./cells { Borrowed, Shared }
 import ./flash_table as tables { FlashTable, flash_table }
 import ./layout { Layout, Sprite, UnknownDepth }
 import ./mirror { Mirror, Swing }
-import ./pause { Pause }
+import ./pause { Pause, Progress }
 import ./picture { Picture }
 import ./rules { shade_seen }
 import ./scanner { Scanner }
-import ./screen { Eye, height, width }
+import ./screen { Eye, X, height, width }
 import ./slow_frame { SlowFrame }
 import ./sync { Fault, Lock, Status, fault_in }
 import ./timing { Microseconds, Reading }
@@ -28,6 +28,7 @@ pub type Viewer {
   slow: Box<SlowFrame>? = none,
 }
   claim @scanners[0].eye == :left and @scanners[1].eye == :right
+  claim if @slow is some(slow) { slow.is_held_by(@scanners) }
 
 // `shifts` has a number for each depth, nearest first: how many columns further right the left eye
 // sees a sprite than the right eye does. The mirrors are already swinging in step.
@@ -194,12 +195,33 @@ pub fn Viewer.is_mid_frame(self) -> Bool { @slow is not none }
 
 // Moves the slow frame's clock on, as far as 20,000, and makes the flashes that it reaches.
 pub fn Viewer.step(edit self, duration: Microseconds) {
+  claim old @slow is some(before)
+    and @slow is some(after)
+    and after.time == min(before.time + duration, 20_000)
+    and after.status == before.status
+    and identical(after.scene, before.scene)
+    and every eye in 0..2 {
+      after.sweeps[eye].has_run_from(before.sweeps[eye], after.time)
+    }
+
+  claim identical(self, Viewer { ..old self, scanners: @scanners, slow: @slow })
+  claim every eye in 0..2 { @scanners[eye].differs_only_in_columns(old @scanners[eye]) }
+
   edit slow = @slow else no_frame_is_started()
   slow.step(duration, edit @scanners, @mirrors)
 }
 
 // Returns the slow frame as it stands.
 pub fn Viewer.look(self) -> Pause {
+  claim @slow is some(slow) and result.time == slow.time and result.status == slow.status
+  claim @shows_its_columns(:left, result.left) and @shows_its_columns(:right, result.right)
+  claim if result.status is not :lit {
+    result.left.picture.is_black() and result.right.picture.is_black()
+  }
+
+  // So the lights can only come from the scanners.
+  claim never uses Layout.paint
+
   slow = @slow else no_frame_is_started()
   slow.look(@scanners, @mirrors)
 }
@@ -289,6 +311,33 @@ spec fn is_view_of(seen: Picture, sprites: [Sprite], shifts: [Int], eye: Eye) ->
 // The mirror puts each flash on its own column.
 spec fn all_land(times: FlashTable, actual: Mirror) -> Bool {
   every x in 0..width { actual.column_at(times[x]) == x }
+}
+
+// The last column and the next are there just when they should be, and have the lights that the
+// scanner holds, which are those columns of the scene.
+spec fn Viewer.shows_its_columns(self, eye: Eye, seen: Progress) -> Bool {
+  slow = @slow else return false
+  sweep = slow.sweeps[Int(eye)]
+  seen.flashed == sweep.flashed
+    and seen.picture == sweep.seen
+    and (seen.last is not none) == (slow.status is :lit and seen.flashed > 0)
+    and (seen.next is not none) == (slow.status is :lit and seen.flashed < width)
+    and (if seen.last is some(last) {
+      last.number == seen.flashed - 1 and @is_real_column(eye, last.number, last.lights)
+    })
+    and if seen.next is some(next) {
+      next.number == seen.flashed
+        and sweep.times is some(times)
+        and next.due == times[next.number]
+        and (next.lights is none) == (slow.time < sweep.ready_at)
+        and if next.lights is some(lights) { @is_real_column(eye, next.number, lights) }
+    }
+}
+
+spec fn Viewer.is_real_column(self, eye: Eye, x: X, lights: [u8]) -> Bool {
+  slow = @slow else return false
+  lights == @scanners[Int(eye)].lights(x)
+    and every y in 0..height { lights.get(y) == slow.scene.shade_at(eye, x, y) }
 }
 
 spec fn Viewer.mirror_of(self, eye: Eye) -> Mirror {
