@@ -213,3 +213,8 @@ spec fn Sweep.has_flashed_since(self, before: Sweep, now: Int) -> Bool {
     and @ready_at == times[@flashed - 1] + 8
     and every x in before.flashed..@flashed { times[x] <= now }
 }
+
+// It has the new table, unless it's dark, and what has flashed stays.
+pub spec fn Sweep.is_retimed_from(self, before: Sweep, corrected: FlashTable?) -> Bool {
+  identical(self, Sweep { ..before, times: if before.times is none { none } else { corrected } })
+}

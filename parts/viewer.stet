@@ -244,6 +244,7 @@ fn no_frame_is_started() -> never { panic("no slow frame has been started") }
 pub fn Viewer.set_swing(edit self, eye: Eye, swing: Swing) {
   claim @mirror_of(eye) == Mirror { ..(old self).mirror_of(eye), swing }
   claim @differs_only_in_mirror(old self, eye)
+  claim if @flash_times(eye) returns corrected { @is_judged_from(old self, eye, corrected) }
 
   @upset(eye, Mirror { ..@mirrors[Int(eye)], swing })
 }
@@ -253,6 +254,7 @@ pub fn Viewer.set_swing(edit self, eye: Eye, swing: Swing) {
 pub fn Viewer.knock(edit self, eye: Eye, delay: Int) {
   claim @mirror_of(eye).is_knocked_from((old self).mirror_of(eye), delay)
   claim @differs_only_in_mirror(old self, eye)
+  claim if @flash_times(eye) returns corrected { @is_judged_from(old self, eye, corrected) }
 
   var knocked = copy @mirrors[Int(eye)]
   knocked.knock(delay)
@@ -262,6 +264,7 @@ pub fn Viewer.knock(edit self, eye: Eye, delay: Int) {
 pub fn Viewer.set_sensor_covered(edit self, eye: Eye, is_covered: Bool) {
   claim @mirror_of(eye) == Mirror { ..(old self).mirror_of(eye), is_sensor_covered: is_covered }
   claim @differs_only_in_mirror(old self, eye)
+  claim if @flash_times(eye) returns corrected { @is_judged_from(old self, eye, corrected) }
 
   @upset(eye, Mirror { ..@mirrors[Int(eye)], is_sensor_covered: is_covered })
 }
@@ -353,6 +356,39 @@ spec fn Viewer.differs_only_in_mirror(self, before: Viewer, eye: Eye) -> Bool {
     } else {
       identical(self, Viewer { ..before, mirrors: @mirrors, lock: @lock, slow: @slow })
     }
+}
+
+// What an upset does to a slow frame, if there is one. `corrected` is the mirror's new table.
+spec fn Viewer.is_judged_from(self, earlier: Viewer, eye: Eye, corrected: FlashTable?) -> Bool {
+  before = earlier.slow else return @slow is none
+  after = @slow else return false
+  if before.status is :lost(_) { return identical(after, before) and @lock == earlier.lock }
+
+  was = before.sweeps[Int(eye)]
+  survives = corrected is some(times)
+    and (before.status is :relocking
+      or was.flashed == width
+      or (times[was.flashed] > before.time and times[was.flashed] >= was.ready_at))
+
+  if after.time != before.time or not identical(after.scene, before.scene) { return false }
+  if survives {
+    after.status == before.status
+      and @lock == earlier.lock
+      and identical(after.sweeps[1 - Int(eye)], before.sweeps[1 - Int(eye)])
+      and after.sweeps[Int(eye)].is_retimed_from(was, corrected)
+  } else {
+    :lost(faults) = after.status else return false
+    (own, other) = if eye is :left {
+      (faults.left, faults.right)
+    } else {
+      (faults.right, faults.left)
+    }
+
+    own is not none
+      and may_be_blamed(@mirror_of(eye), own)
+      and other is none
+      and @lock.frames_to_wait == 2
+  }
 }
 
 // The limits are written out here as README.md gives them, so that a slip in the controller's own
