@@ -51,6 +51,11 @@ fn nearest_tick(time: F64) -> i32 {
   i32((time + 0.5).to_int(0, 2 * frame_period) else panic("a mirror in step sweeps near its frame"))
 }
 
+// The mirror puts each flash on its own column.
+pub spec fn all_land(times: FlashTable, actual: Mirror) -> Bool {
+  every x in 0..width { actual.column_at(times[x]) == x }
+}
+
 // A lag that's in step changes nothing but when the flashes come. So a test that tries every swing
 // with no lag has tried every mirror.
 pub proof fn lag_only_delays_the_flashes(late: Mirror, prompt: Mirror) {

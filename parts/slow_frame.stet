@@ -1,7 +1,7 @@
 // A frame that has a clock of its own, and can be stopped at any microsecond.
 
 import ./cells { Shared }
-import ./flash_table { FlashTable, flash_table }
+import ./flash_table { FlashTable, all_land, flash_table }
 import ./layout { Layout }
 import ./mirror { Mirror }
 import ./pause { LastColumn, NextColumn, Pause, Progress }
@@ -149,6 +149,10 @@ fn Sweep.run_until(
   proved require @is_held_by(scanner, scene)
   claim @is_held_by(scanner, scene) and scanner.differs_only_in_columns(old scanner)
   claim @has_run_from(old self, now)
+  claim if (old self).is_on_course(scene, scanner.eye, actual) {
+    @is_on_course(scene, scanner.eye, actual)
+  }
+
   claim never allocates
 
   // A column isn't built until all those before it have been flashed, and it's the next to flash.
@@ -158,6 +162,10 @@ fn Sweep.run_until(
     invariant @is_held_by(scanner, scene) and scanner.differs_only_in_columns(old scanner)
     invariant @flashed == old @flashed + Mirror.column_at.calls.size
     invariant @has_flashed_since(old self, now)
+    invariant if (old self).is_on_course(scene, scanner.eye, actual) {
+      @is_on_course(scene, scanner.eye, actual)
+    }
+
     decreases width - @flashed
 
     if actual.column_at(due) is some(x) { @seen.expose(x, scanner.lights(@flashed)) }
@@ -217,4 +225,14 @@ spec fn Sweep.has_flashed_since(self, before: Sweep, now: Int) -> Bool {
 // It has the new table, unless it's dark, and what has flashed stays.
 pub spec fn Sweep.is_retimed_from(self, before: Sweep, corrected: FlashTable?) -> Bool {
   identical(self, Sweep { ..before, times: if before.times is none { none } else { corrected } })
+}
+
+// The eye has seen just the scene's columns that have flashed, and the rest will land as they
+// should.
+pub spec fn Sweep.is_on_course(self, scene: Layout<Shared>, eye: Eye, actual: Mirror) -> Bool {
+  @times is some(times) and all_land(times, actual) and every x in 0..width {
+    every y in 0..height {
+      @seen.shade_at(x, y) == if x < @flashed { scene.shade_at(eye, x, y) } else { 0 }
+    }
+  }
 }

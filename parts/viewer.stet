@@ -1,7 +1,7 @@
 // Puts the mirrors, the controller and the eyes together, and runs them a frame at a time.
 
 import ./cells { Borrowed, Shared }
-import ./flash_table as tables { FlashTable, flash_table }
+import ./flash_table as tables { FlashTable, all_land, flash_table }
 import ./layout { Layout, Sprite, UnknownDepth }
 import ./mirror { Mirror, Swing }
 import ./pause { Pause, Progress }
@@ -12,6 +12,8 @@ import ./screen { Eye, X, height, width }
 import ./slow_frame { SlowFrame }
 import ./sync { Fault, Lock, Status, fault_in }
 import ./timing { Microseconds, Reading }
+
+part slow_rules
 
 // What each eye saw in one swing of the mirrors.
 pub data Frame { left: Picture, right: Picture, status: Status }
@@ -53,6 +55,7 @@ pub fn Viewer.new(take shifts: List<Int>) -> Viewer {
 pub fn Viewer.show(edit self, sprites: [Sprite]) -> Frame fails UnknownDepth {
   claim fails == sprites.any(sprite => not (0 <= sprite.depth < @shifts.size))
   claim if fails { identical(self, old self) }
+  claim not (old self).is_mid_frame()
 
   // The error names the first sprite whose depth has no shift.
   claim if fails UnknownDepth { sprite: at, depth } {
@@ -182,6 +185,20 @@ fn sweep(
 
 // Starts a slow frame, with its clock at 0. It's refused just as `show` would be.
 pub fn Viewer.start(edit self, sprites: [Sprite]) fails UnknownDepth {
+  claim fails == sprites.any(sprite => not (0 <= sprite.depth < @shifts.size))
+  claim if fails { identical(self, old self) }
+  claim not (old self).is_mid_frame()
+  claim if succeeds {
+    @slow is some(slow)
+      and slow.time == 0
+      and every sweep in slow.sweeps { sweep.flashed == 0 and sweep.ready_at == 8 }
+  }
+
+  claim if succeeds and (old self).tables_land() { @is_on_course(sprites) }
+  claim identical(self, Viewer { ..old self, scanners: @scanners, lock: @lock, slow: @slow })
+  claim every eye in 0..2 { @scanners[eye].differs_only_in_columns(old @scanners[eye]) }
+  claim before Layout.paint(_, _, x, _) { x == 0 }
+
   if @is_mid_frame() { frame_is_unfinished() }
   scene = Layout<Shared>.new(sprites, @shifts)
   left = @mirrors[0].sense()
@@ -228,6 +245,27 @@ pub fn Viewer.look(self) -> Pause {
 
 // Runs what's left of the slow frame.
 pub fn Viewer.finish(edit self) -> Frame {
+  claim old @slow is some(slow) and result.status == slow.status
+  claim if result.status is not :lit { result.left.is_black() and result.right.is_black() }
+  claim every eye: Eye {
+    if old @slow is some(slow)
+        and slow.sweeps[Int(eye)].is_on_course(slow.scene, eye, (old self).mirror_of(eye)) {
+      every x in 0..width {
+        every y in 0..height {
+          (if eye is :left { result.left } else { result.right }).shade_at(x, y)
+            == slow.scene.shade_at(eye, x, y)
+        }
+      }
+    }
+  }
+
+  claim @mirrors[0].is_a_frame_after(old @mirrors[0])
+    and @mirrors[1].is_a_frame_after(old @mirrors[1])
+
+  // Nothing else is kept for the next frame, so no picture can be.
+  claim identical(self, Viewer { ..old self, mirrors: @mirrors, scanners: @scanners, slow: none })
+  claim every eye in 0..2 { @scanners[eye].differs_only_in_columns(old @scanners[eye]) }
+
   slow = @slow.take() else no_frame_is_started()
   (left, right, status) = slow.finish(edit @scanners, @mirrors)
   for edit swinging in @mirrors { swinging.advance() }
@@ -309,11 +347,6 @@ spec fn is_view_of(seen: Picture, sprites: [Sprite], shifts: [Int], eye: Eye) ->
       seen.shade_at(x, y) == shade_seen(sprites, shifts, eye, x, y)
     }
   }
-}
-
-// The mirror puts each flash on its own column.
-spec fn all_land(times: FlashTable, actual: Mirror) -> Bool {
-  every x in 0..width { actual.column_at(times[x]) == x }
 }
 
 // The last column and the next are there just when they should be, and have the lights that the
