@@ -199,6 +199,10 @@ pub fn Viewer.start(edit self, sprites: [Sprite]) fails UnknownDepth {
   claim every eye in 0..2 { @scanners[eye].differs_only_in_columns(old @scanners[eye]) }
   claim before Layout.paint(_, _, x, _) { x == 0 }
 
+  claim never panics except [Mirror.sense, tables.nearest_tick, frame_is_unfinished]
+  claim before frame_is_unfinished { (old self).is_mid_frame() }
+  claim terminates
+
   if @is_mid_frame() { frame_is_unfinished() }
   scene = Layout<Shared>.new(sprites, @shifts)
   left = @mirrors[0].sense()
@@ -224,6 +228,10 @@ pub fn Viewer.step(edit self, duration: Microseconds) {
   claim identical(self, Viewer { ..old self, scanners: @scanners, slow: @slow })
   claim every eye in 0..2 { @scanners[eye].differs_only_in_columns(old @scanners[eye]) }
 
+  claim never panics except [no_frame_is_started]
+  claim before no_frame_is_started { not (old self).is_mid_frame() }
+  claim terminates
+
   edit slow = @slow else no_frame_is_started()
   slow.step(duration, edit @scanners, @mirrors)
 }
@@ -238,6 +246,9 @@ pub fn Viewer.look(self) -> Pause {
 
   // So the lights can only come from the scanners.
   claim never uses Layout.paint
+
+  claim never panics except [Mirror.points_at, no_frame_is_started]
+  claim before no_frame_is_started { not @is_mid_frame() }
 
   slow = @slow else no_frame_is_started()
   slow.look(@scanners, @mirrors)
@@ -265,6 +276,10 @@ pub fn Viewer.finish(edit self) -> Frame {
   // Nothing else is kept for the next frame, so no picture can be.
   claim identical(self, Viewer { ..old self, mirrors: @mirrors, scanners: @scanners, slow: none })
   claim every eye in 0..2 { @scanners[eye].differs_only_in_columns(old @scanners[eye]) }
+
+  claim never panics except [no_frame_is_started]
+  claim before no_frame_is_started { not (old self).is_mid_frame() }
+  claim terminates
 
   slow = @slow.take() else no_frame_is_started()
   (left, right, status) = slow.finish(edit @scanners, @mirrors)
@@ -308,6 +323,9 @@ pub fn Viewer.set_sensor_covered(edit self, eye: Eye, is_covered: Bool) {
 }
 
 fn Viewer.upset(edit self, eye: Eye, changed: Mirror) {
+  claim never panics except [Mirror.sense, tables.nearest_tick]
+  claim never uses Layout.paint
+
   @mirrors[Int(eye)] = changed
   if edit @slow is some(slow) { slow.judge(eye, changed.sense(), edit @lock) }
 }
