@@ -262,6 +262,7 @@ inline fn Placed.paint(self, eye: Eye, x: X, edit lights: Column) {
 
   first_cell = @origins[Int(eye)] + x * @stride
   for block in 0..Int(@blocks) {
+    // The rows above this block have been painted, and the rest are as they were.
     invariant every y in 0..height {
       lights[y]
         == if y < @top + block * block_rows {

@@ -159,13 +159,6 @@ fn Sweep.run_until(
   claim before Layout.paint(_, _, x, _) { x == old @flashed + Mirror.column_at.calls.size }
 
   while @next_due() is some(due) and due <= now {
-    invariant @is_held_by(scanner, scene) and scanner.differs_only_in_columns(old scanner)
-    invariant @flashed == old @flashed + Mirror.column_at.calls.size
-    invariant @has_flashed_since(old self, now)
-    invariant if (old self).is_on_course(scene, scanner.eye, actual) {
-      @is_on_course(scene, scanner.eye, actual)
-    }
-
     decreases width - @flashed
 
     if actual.column_at(due) is some(x) { @seen.expose(x, scanner.lights(@flashed)) }

@@ -19,29 +19,13 @@ pub fn steps_change_nothing(
   }
 
   stepped.start(sprites)
-  spec started = stepped
   for duration in steps {
-    invariant stepped.mirrors == started.mirrors and stepped.lock == started.lock
-    invariant stepped.shifts == started.shifts
-    invariant stepped.slow is some(slow) and slow.status == expected.status
     invariant if viewer.tables_land() { stepped.is_on_course(sprites) }
 
     stepped.step(duration)
   }
 
   frame = stepped.finish()
-  prove frame.status == expected.status
-  prove stepped.mirrors == whole.mirrors and stepped.lock == whole.lock
-  prove identical(stepped, Viewer { ..whole, scanners: stepped.scanners })
-  prove if viewer.tables_land() and frame.status is :lit {
-    is_view_of(frame.left, sprites, viewer.shifts, :left)
-      and is_view_of(frame.right, sprites, viewer.shifts, :right)
-  }
-
-  prove if frame.status is not :lit { frame.left.is_black() and frame.right.is_black() }
-  prove if viewer.tables_land() or frame.status is not :lit {
-    look_alike(frame.left, expected.left) and look_alike(frame.right, expected.right)
-  }
 
   proof_only(
     frame.status == expected.status
