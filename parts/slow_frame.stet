@@ -68,6 +68,7 @@ pub fn SlowFrame.step(
   mirrors: [Mirror; 2],
 ) {
   proved require @is_held_by(scanners)
+  claim never uses Layout.paint except [Sweep.run_until]
 
   @time += min(duration, frame_period - @time)
   @sweeps[0].run_until(@time, @scene, edit scanners[0], mirrors[0])
@@ -111,6 +112,7 @@ pub fn SlowFrame.finish(
   mirrors: [Mirror; 2],
 ) -> (Picture, Picture, Status) {
   proved require @is_held_by(scanners)
+  claim never uses Layout.paint except [Sweep.run_until]
 
   @sweeps[0].run_until(Int.max_value(), @scene, edit scanners[0], mirrors[0])
   @sweeps[1].run_until(Int.max_value(), @scene, edit scanners[1], mirrors[1])
