@@ -53,16 +53,56 @@ The table makes up for a mirror that drifts, until it has one of these faults. T
 | `:off_beat` | The mirror is over 500 µs early or late. |
 | `:too_fast` | It swings so wide that there mightn't be 8 µs to build each column. That's a reach above 394 at the usual period. At others that are in step, the limit is from 387 to 400. |
 
+## Slow motion
+A frame can also be stepped by the microsecond, looked at, and upset partway. With a new viewer, and the sprites above:
+
+```stet
+viewer.start(sprites)
+viewer.step(12_838)
+eye = viewer.look().left
+row = eye.picture.to_rows()[..11].map(shade => shade.hex(1)).join("")
+Console.print("{eye.flashed} columns have flashed: {row}")
+if eye.next is some(next) { Console.print("column {next.number} is due at {next.due}") }
+
+viewer.knock(:right, 2000)
+Console.print("left eye dark too: {viewer.finish().left.is_black()}")
+```
+```text
+4 columns have flashed: 12340000000
+column 4 is due at 12851
+left eye dark too: true
+```
+
+| Call | What it does |
+|-|-|
+| `viewer.start(sprites)` | Starts a slow frame at 0 µs. It fails just when `show` would. |
+| `viewer.step(microseconds)` | Moves the clock on, and makes the flashes that it reaches. The clock stops at 20,000. |
+| `viewer.look()` | Returns a copy of the `time`, the `status` so far, and the progress of the `left` and `right` eyes. |
+| `viewer.finish()` | Runs what's left, moves the mirrors on, and returns the frame as `show` does. |
+| `viewer.is_mid_frame()` | Whether a slow frame is unfinished. While one is, `show` and `start` panic. While none is, `step`, `look` and `finish` do. |
+
+| An eye's progress | What it is |
+|-|-|
+| `mirror_at` | The column that the mirror points at, even outside the picture. |
+| `flashed`, `picture` | How many columns have flashed, and the picture so far. |
+| `last` | The column that flashed last, if any, with its `number` and `lights`. |
+| `next` | The next column, if any, with its `number` and when it's `due`. Its `lights` are none until it's built, 8 µs after the last flash or the start. |
+
+While the status isn't `:lit`, nothing flashes, both pictures are black, and there's no `last` or `next`.
+
+At a pause, `knock`, `set_swing` and `set_sensor_covered` take effect at once, and the mirror's remaining flashes follow its corrected table. If it has one of the four faults, the frame is lost and stays lost, and both pictures go wholly black. It's also `:too_fast` if its next flash would now be due at or before the present time, or before that column is built.
+
 ## The demo
     stet build demo/main.stet -o tmp/demo && tmp/demo
 
-It films an aquarium while one mirror drifts and the other gets knocked, and saves three files that a browser can open.
+It films an aquarium while one mirror drifts and the other gets knocked, and then in slow motion, and saves four files that a browser can open.
 - **wiggle.gif** flips between the eyes, and needs no glasses.
 - **glasses.gif** is for red and cyan glasses, with red on the left.
 - **pair.gif** has the two flat pictures side by side.
+- **slow.gif** shows the pictures growing, where the mirrors point, and each eye's two columns, with captions. One frame runs to its end, and a second is knocked dark.
 
 ## Speed
-bench/main.stet times whole frames, with both eyes and the simulated mirrors. On one core of a Xeon, a frame takes about 0.07 ms with 100 sprites of 32 by 32, 0.3 ms with 1,000 of 16 by 16, and 35 ms with 100,000 of 8 by 8.
+bench/main.stet times whole frames, with both eyes and the simulated mirrors. On one core of a Xeon, a frame takes about 0.07 ms with 100 sprites of 32 by 32, 0.3 ms with 1,000 of 16 by 16, and 35 ms with 100,000 of 8 by 8. Running a frame in 20,000 steps adds about 0.2 ms. A `look` after every step adds up to about 50 ms more, since it copies both pictures.
 
 ## What's proved
 These cover the calls that return, and take the standard library's claims, such as its sort's, on trust.
@@ -76,10 +116,10 @@ These cover the calls that return, and take the standard library's claims, such 
 - If either mirror meets one of the first three faults' conditions, both pictures of that frame are black. This goes by how the mirror really moves, and not by the sensor's reading.
 - A mirror is never blamed for one of those three faults unless it's the first that it has. Whether it's too fast is only tested.
 - Whenever the status isn't `:lit`, both pictures are black.
-- A frame is `:lit` exactly when both mirrors have a table of flash times, and it isn't one of the two good frames after a lost one.
+- A whole frame is `:lit` exactly when both mirrors have a table of flash times, and it isn't one of the two good frames after a lost one.
 
 **The mirrors.**
-- `set_swing`, `knock` and `set_sensor_covered` each change one thing about the mirror that they name, and nothing else. Knocks add up.
+- `set_swing`, `knock` and `set_sensor_covered` each change one thing about the mirror that they name. Between frames they change nothing else. Knocks add up.
 - Both mirrors move on in every frame, lit or dark. Each slips by its period's error, and then halves its lag.
 - A mirror that isn't off pace is back on the beat within seven frames of any knock, and stays there while it's left alone.
 - A lag of up to 500 µs delays each flash by just that much. It changes neither where a flash lands nor whether the mirror has a fault.
@@ -87,17 +127,27 @@ These cover the calls that return, and take the standard library's claims, such 
 
 **Two columns for each eye.**
 - Building and flashing take turns, so no column is built until all those before it have been flashed. Each is built over the one from two flashes ago, and a sweep allocates no memory.
-- A frame changes nothing in the viewer but those columns, the mirrors and the wait to relock. So no other part of a picture is kept for the next frame. Nothing would stop new code from holding a copy of a column until `show` returns.
+- A frame changes nothing in the viewer but those columns, the mirrors and the wait to relock. So no other part of a picture is kept for the next frame. Nothing would stop new code from holding a copy of a column until the frame ends.
+
+**Slow frames.** What's said here about lit pictures has the same condition as above, for each table that the frame uses. parts/slow_rules.stet has the first two.
+- However an undisturbed frame is cut into steps, it gives the same pictures and status as a whole one, and leaves the mirrors and the wait to relock the same. A look changes nothing.
+- After any steps and upsets, a frame finishes either lit, with the right pictures, or black in both eyes.
+- A step makes just the flashes whose times the clock has reached.
+- A look shows the two columns that the viewer holds. They're the scene's columns that flashed last and come next, and the next is hidden until 8 µs after the last flash. No column is built until all those before it have flashed.
+- An upset loses a frame exactly when the mirror is left with no table, or its next flash can't be made. Only that mirror is blamed, and the wait to relock starts again. A lost frame keeps its faults. An upset that doesn't lose the frame changes only that mirror and its eye's table.
+- The mirrors move on at the finish, and not before. Then nothing is kept of the frame but the two columns for each eye.
 
 **Refusals and panics.**
-- A frame is refused exactly when a sprite's depth has no shift. The error names the first such sprite, and the viewer is unchanged.
+- A frame, whole or slow, is refused exactly when a sprite's depth has no shift, and the viewer is then unchanged. The error from `show` names the first such sprite.
+- No frame begins while a slow one is unfinished.
 - `Art.parse` refuses a text exactly when its rows differ in width, or it has something other than hex digits and dots. The error names a row or a pixel that's at fault.
-- `show` always ends. Short of running out of memory, it can only panic in the two functions that turn a result of trigonometry into an integer. They check its range on every call.
+- `show`, `start`, `step` and `finish` always end. Short of running out of memory, they and `look` can only panic if they're called out of turn, or in the three functions that turn a result of trigonometry into an integer. Those check its range on every call.
 
 ## What's only tested
-- Every flash lands on its own column, at least 8 µs after the last. test/every_swing.stet tries every period that's in step, with every reach up to 2,000, and the proofs above extend that to every lag, both eyes and every viewer. Wider reaches are sampled, and are all too fast.
+- Every flash lands on its own column, at least 8 µs after the last, and within the frame's 20,000. test/every_swing.stet tries every period that's in step, with every reach up to 2,000, and the proofs above extend that to every lag, both eyes and every viewer. Wider reaches are sampled, and are all too fast.
 - The sensor's times and the mirror's path follow a sine, and their trigonometry never panics.
+- `mirror_at` is where the mirror points, and a picture so far is the scene up to the last flash.
 - The picture comes back once the mirrors have settled.
 - `Art.draw` keeps the answers of other functions, including one that has state, and asks in the order given above.
 
-The pictures are also compared with a plain version's, on generated scenes and generated mistreatment of the mirrors.
+The pictures are also compared with a plain version's, on generated scenes and generated mistreatment of the mirrors. So is all that a look shows, under generated steps and upsets.
