@@ -24,8 +24,10 @@ pub fn Canvas.line(edit self, start: (Int, Int), end: (Int, Int), color: u8) {
 
 // Writes in capitals. Each letter takes 6 by 7 dots, and a dot is `scale` pixels square.
 pub fn Canvas.write(edit self, x: Int, y: Int, text: Str, color: u8, scale: Int = 2) {
+  require fits(text, @width - x, scale)
+
   for at, letter in text.upper_ascii().bytes {
-    n = letters.find(letter) else panic("the font has no {Char(letter)}")
+    n = letters.find(letter) else panic("the font has it")
     for down in 0..7 {
       for across, dot in font[n / 14 * 8 + down].bytes[n % 14 * 6..][..5] {
         if dot == '#' {
@@ -34,6 +36,11 @@ pub fn Canvas.write(edit self, x: Int, y: Int, text: Str, color: u8, scale: Int 
       }
     }
   }
+}
+
+// Whether the font has all of the text's letters, and they take no more than `room` pixels.
+pub fn fits(text: Str, room: Int, scale: Int = 2) -> Bool {
+  text.size * 6 * scale <= room and text.upper_ascii().bytes.all(letter => letters.has(letter))
 }
 
 const letters = "ABCDEFGHIJKLMNOPQRSTUVWXYZ0123456789.,:-' "

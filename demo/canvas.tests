@@ -33,3 +33,5 @@ test "no two letters look alike" {
 
   expect seen.size == letters.size
 }
+
+expect fits("lT7", 18, 1) and not fits("l5T7", 18, 1) and not fits("#", 18, 1)

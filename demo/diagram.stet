@@ -1,6 +1,6 @@
 // Draws a pause for a visitor: a caption, the clock, and each eye's picture, mirror and columns.
 
-import ./canvas { Canvas }
+import ./canvas { Canvas, fits }
 import ./gif { Color }
 import ../mirrorscope { Eye, Pause, Progress, Status, height, width }
 
@@ -36,8 +36,10 @@ const next_offset = 462
 const track_top = 446
 const pivot_top = 570
 
-// The caption may have two lines.
 pub fn draw(pause: Pause, caption: Str) -> List<u8> {
+  require caption.lines().size <= 2
+    and caption.lines().all(line => fits(line, diagram_width - margin))
+
   var canvas = Canvas.new(diagram_width, diagram_height, paper)
   for n, line in caption.lines() { canvas.write(margin, 12 + 22 * n, line, white) }
 
