@@ -16,6 +16,10 @@ pub type Art {
   pub readonly width: Size,
   pub readonly height: Size,
   internal readonly cells: Frozen<List<u8>>,
+
+  // The mark of a sprite that has this art. It's here because a new field on Sprite would break the
+  // programs that take one apart, whose patterns name every field.
+  pub readonly is_kept_in_view: Bool = false,
 }
   claim @cells.size == cell_index(@width, 0, @height)
   claim every cell in @cells.value { cell <= 15 or cell == clear }
@@ -38,7 +42,7 @@ ArtError is Shown {
 // Asks `pixel` for the shade at each x and y. None is clear. It asks once for each, a column at a
 // time from the left, and down each column.
 pub fn Art.draw(width: Size, height: Size, pixel: fn(Int, Int) -> Shade?) -> Art {
-  claim result.width == width and result.height == height
+  claim result.width == width and result.height == height and not result.is_kept_in_view
   claim every x in 0..width {
     every y in 0..height { result.pixel(x, y) == pixel(x, y) }
   }
@@ -75,6 +79,7 @@ pub fn Art.draw(width: Size, height: Size, pixel: fn(Int, Int) -> Shade?) -> Art
 
 // Reads one line for each row. A hex digit is a shade, and a dot is clear.
 pub fn Art.parse(text: Str) -> Art fails ArtError {
+  claim if succeeds { not result.is_kept_in_view }
   claim if succeeds {
     result.height == text.lines().size and every y, row in text.lines() {
       row.size == result.width and every x, c in row.bytes { result.pixel(x, y) == c.to_digit(16) }
@@ -110,6 +115,16 @@ pub fn Art.parse(text: Str) -> Art fails ArtError {
 }
 
 spec fn is_pixel(c: u8) -> Bool { c is '.' | '0'..='9' | 'a'..='f' | 'A'..='F' }
+
+// Returns a copy that marks its sprite to be kept in view, or with `false`, one that doesn't.
+pub fn Art.kept_in_view(self, is_kept: Bool = true) -> Art {
+  claim result.is_kept_in_view == is_kept and result.width == @width and result.height == @height
+  claim every x: Int {
+    every y: Int { result.pixel(x, y) == @pixel(x, y) }
+  }
+
+  Art { ..self, is_kept_in_view: is_kept }
+}
 
 // Returns none for a pixel that's clear, or outside the art.
 pub fn Art.get(self, x: Int, y: Int) -> Shade? {

@@ -10,6 +10,14 @@ test "empty text is art with no pixels" {
   expect art.width == 0 and art.height == 0 and art.get(0, 0) is none
 }
 
+test "art is unmarked at first, and marking a copy leaves it that way" {
+  art = each(Art.parse("1."), Art.draw(2, 1, (x, _) => if x == 0 { 1 } else { none }))
+  marked = art.kept_in_view()
+  expect marked.is_kept_in_view and not art.is_kept_in_view
+  expect marked.width == 2 and marked.get(0, 0) == 1 and marked.get(1, 0) is none
+  expect marked.kept_in_view(false) == art
+}
+
 expect Art.parse("11\n1") fails :uneven_row(1)
 expect Art.parse("11\n11\n111") fails :uneven_row(2)
 expect Art.parse("111\n11g") fails :bad_pixel(2, 1)
