@@ -5,13 +5,15 @@ import ./art { Art, block_rows, cell_index, clear, column_start, column_stride }
 import ./cells { Cells }
 import ./column_sets { ColumnSets }
 import ./rules {
-  black_where_no_sprite_is, covers, edge_seen, nearer_covers_farther, pixel_seen, shade_seen,
+  black_where_no_sprite_is, corner_seen, covers, edge_seen, nearer_covers_farther, pixel_seen,
+  shade_seen,
 }
 import ./screen { Eye, X, Y, height, width }
 
 part layout_proof
 
-// Art whose top left corner is at (x, y) before its depth shifts it. Depth 0 is the nearest.
+// Art whose top left corner is at (x, y) before its depth shifts it. Depth 0 is the nearest. To
+// have it slide in from the edges, give it `art.kept_in_view()`.
 pub data Sprite { art: Art, x: Int = 0, y: Int = 0, depth: Int = 0 }
 
 // The sprite at this position in the list has a depth that no shift was assigned to.
@@ -138,9 +140,11 @@ inline fn place<C: Cells>(sprite: Sprite, shifts: [Int]) -> Placed<C>? {
     }
   }
 
-  (top, bottom) = try visible_span(sprite.y, sprite.art.height, height)
-  (left_origin, left_span) = place_copy(sprite, shifts[sprite.depth], :left, top)
-  (right_origin, right_span) = place_copy(sprite, shifts[sprite.depth], :right, top)
+  shift = shifts[sprite.depth]
+  (across, down) = corner(sprite, shift)
+  (top, bottom) = try visible_span(down, sprite.art.height, height)
+  (left_origin, left_span) = place_copy(sprite.art, left_edge(across, shift, :left), top - down)
+  (right_origin, right_span) = place_copy(sprite.art, left_edge(across, shift, :right), top - down)
   if left_span.end == 0 and right_span.end == 0 { return none }
   placed = Placed {
     cells: C.of(sprite.art),
@@ -158,27 +162,39 @@ inline fn place<C: Cells>(sprite: Sprite, shifts: [Int]) -> Placed<C>? {
       }
     }
   } by {
-    reads_its_art(
-      placed,
-      sprite.art,
-      eye,
-      edge_seen(sprite.x, shifts[sprite.depth], eye),
-      sprite.y,
-      x,
-      y,
-    )
+    reads_its_art(placed, sprite.art, eye, edge_seen(across, shift, eye), down, x, y)
   }
 
   placed
 }
 
-// Returns one eye's origin and span, for a sprite whose first visible row is `top`.
-inline fn place_copy(sprite: Sprite, shift: Int, eye: Eye, top: Size) -> (Int, Span) {
-  claim is_copy_at(result.0, result.1, sprite.art, edge_seen(sprite.x, shift, eye), top - sprite.y)
+// Returns a sprite's x and y after any slide. The eyes share them, so its copies stay a shift
+// apart.
+inline fn corner(sprite: Sprite, shift: Int) -> (Int, Int) {
+  claim result.0 == corner_seen(sprite, shift).0 and result.1 == corner_seen(sprite, shift).1
 
-  edge = left_edge(sprite.x, shift, eye)
-  (first, end) = visible_span(edge, sprite.art.width, width) else return (0, Span {})
-  origin = column_start(-Int(edge), sprite.art.height) + (top - sprite.y)
+  if not sprite.art.is_kept_in_view { return (sprite.x, sprite.y) }
+  (
+    slide_in(sprite.x, sprite.art.width, shift, width),
+    slide_in(sprite.y, sprite.art.height, 0, height),
+  )
+}
+
+// Returns the position nearest to `start` that has both copies within 0..limit, or `start` if there
+// isn't one.
+fn slide_in(start: Int, size: Size, shift: Int, limit: Size) -> Int {
+  spare = limit - size
+  if not (-spare <= shift <= spare) { return start }
+  lowest = max(shift >> 1, (shift >> 1) - shift)
+  start.clamp(lowest, lowest + spare - shift.abs())
+}
+
+// Returns one eye's origin and span, for art whose first `skipped` rows are above the picture.
+inline fn place_copy(art: Art, edge: i128, skipped: Int) -> (Int, Span) {
+  claim is_copy_at(result.0, result.1, art, edge, skipped)
+
+  (first, end) = visible_span(edge, art.width, width) else return (0, Span {})
+  origin = column_start(-Int(edge), art.height) + skipped
   (origin, Span { first: u16(first), end: u16(end) })
 }
 

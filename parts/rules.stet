@@ -12,7 +12,24 @@ pub spec fn shade_seen(sprites: [Sprite], shifts: [Int], eye: Eye, x: Int, y: In
 
 // The pixel of one sprite that an eye has at (x, y), if nothing covers it.
 pub spec fn pixel_seen(sprite: Sprite, shifts: [Int], eye: Eye, x: Int, y: Int) -> Shade? {
-  sprite.art.pixel(x - edge_seen(sprite.x, shifts.get(sprite.depth) else 0, eye), y - sprite.y)
+  shift = shifts.get(sprite.depth) else 0
+  (across, down) = corner_seen(sprite, shift)
+  sprite.art.pixel(x - edge_seen(across, shift, eye), y - down)
+}
+
+// A sprite's x and y, once a marked one has slid in. Its two copies slide as one rectangle.
+pub spec fn corner_seen(sprite: Sprite, shift: Int) -> (Int, Int) {
+  if not sprite.art.is_kept_in_view { return (sprite.x, sprite.y) }
+  left = edge_seen(sprite.x, shift, :left)
+  right = edge_seen(sprite.x, shift, :right)
+  across = slide(min(left, right), max(left, right) + sprite.art.width, 384)
+  down = slide(sprite.y, sprite.y + sprite.art.height, 224)
+  (sprite.x + across, sprite.y + down)
+}
+
+// How far first..end has to move to be within 0..limit, or 0 if it's too long for that.
+spec fn slide(first: Int, end: Int, limit: Int) -> Int {
+  if end - first > limit { 0 } else { max(-first, 0) - max(end - limit, 0) }
 }
 
 // The right eye sees a sprite half its shift to the left, and the left eye a whole shift from

@@ -1,0 +1,138 @@
+// Marked sprites, as a caller sees them. The numbered cases are the owner's.
+
+import ../mirrorscope { Art, Frame, Picture, Sprite, UnknownDepth, Viewer }
+
+fn marked(art: Art, x: Int, y: Int, depth: Int) -> Sprite {
+  Sprite { art: art.kept_in_view(), x, y, depth }
+}
+
+fn unmarked(art: Art, x: Int, y: Int, depth: Int) -> Sprite { Sprite { art, x, y, depth } }
+
+fn shown(sprites: [Sprite], shifts: [Int] = [4, 0]) -> Frame {
+  var viewer = Viewer.new(shifts)
+  viewer.show(sprites)
+}
+
+fn top_row(seen: Picture, count: Int) -> Text {
+  seen.to_rows()[..count].map(shade => shade.hex(1)).join("")
+}
+
+fn top_rows(frame: Frame, count: Int) -> Text {
+  "{top_row(frame.left, count)} {top_row(frame.right, count)}"
+}
+
+// The x, y and shade of each pixel that isn't black, a column at a time.
+fn lit_pixels(seen: Picture) -> List<(Int, Int, u8)> {
+  var pixels = List<(Int, Int, u8)>()
+  for x in 0..384 {
+    for y, shade in seen.column(x) {
+      if shade != 0 { pixels.push((x, y, shade)) }
+    }
+  }
+
+  pixels
+}
+
+// Art that has no black, and looks different if it's moved by a pixel.
+fn pattern(width: Size, height: Size) -> Art {
+  Art.draw(width, height, (x, y) => u8(1 + (x + 4 * y) % 15))
+}
+
+test "case 1: a marked sprite slides in, where an unmarked one is cut off" {
+  expect top_rows(shown([marked(Art.parse("123"), -2, 0, 1)]), 4) == "1230 1230"
+  expect top_rows(shown([unmarked(Art.parse("123"), -2, 0, 1)]), 4) == "3000 3000"
+}
+
+test "case 2: clear pixels count toward its size" {
+  expect top_rows(shown([marked(Art.parse("..7"), -2, 0, 1)]), 4) == "0070 0070"
+}
+
+test "case 3: it slides into a corner from any distance" {
+  (most, least) = (Int.max_value(), Int.min_value())
+  (x, y, column, row) = each((383, 223, 382, 222), (most, most, 382, 222), (least, least, 0, 0))
+  frame = shown([marked(Art.parse("12\n34"), x, y, 1)])
+  expect lit_pixels(each(frame.left, frame.right))
+    == [(column, row, 1), (column, row + 1, 3), (column + 1, row, 2), (column + 1, row + 1, 4)]
+}
+
+test "case 4: it keeps its shift, and doesn't move if it's whole" {
+  art = Art.parse("1\n2\n3")
+  frame = shown([marked(art, 100, -10, 0)])
+  expect lit_pixels(frame.left) == [(102, 0, 1), (102, 1, 2), (102, 2, 3)]
+  expect lit_pixels(frame.right) == [(98, 0, 1), (98, 1, 2), (98, 2, 3)]
+  expect shown([marked(art, 100, 50, 0)]) == shown([unmarked(art, 100, 50, 0)])
+}
+
+test "case 5: art only slides in a direction that has room for it" {
+  expect shown([marked(pattern(384, 2), 50, 0, 1)]) == shown([unmarked(pattern(384, 2), 0, 0, 1)])
+  expect shown([marked(pattern(385, 2), -1, -1, 1)]) == shown([unmarked(pattern(385, 2), -1, 0, 1)])
+  expect shown([marked(pattern(2, 225), -5, -1, 1)]) == shown([unmarked(pattern(2, 225), 0, -1, 1)])
+}
+
+fn covered_label() -> List<Sprite> {
+  [unmarked(Art.parse("ff"), 4, 0, 0), marked(Art.parse("123456789"), -20, 0, 1)]
+}
+
+test "case 6: it slides behind a nearer sprite, and pushes nothing aside" {
+  expect top_rows(shown(covered_label()), 10) == "123456ff90 12ff567890"
+}
+
+test "case 7: a slow frame shows it as a whole one does" {
+  var viewer = Viewer.new([4, 0])
+  viewer.start(covered_label())
+  viewer.step(12_838)
+  pause = viewer.look()
+  expect top_row(pause.left.picture, 10) == "1234000000"
+  expect top_row(pause.right.picture, 10) == "12ff000000"
+  expect viewer.finish() == shown(covered_label())
+}
+
+test "case 8: its depth still needs a shift" {
+  sprites = [each(marked(Art.parse("1"), -5, 0, 2), unmarked(Art.parse("1"), -5, 0, 2))]
+  var viewer = Viewer.new([4, 0])
+  expect viewer.show(sprites) fails UnknownDepth { sprite: 0, depth: 2 }
+  expect viewer.start(sprites) fails UnknownDepth { sprite: 0, depth: 2 }
+}
+
+test "at one depth, it keeps its place in the list" {
+  (label, other) = (marked(Art.parse("123"), -9, 0, 1), unmarked(Art.parse("f"), 1, 0, 1))
+  expect top_rows(shown([label, other]), 4) == "1f30 1f30"
+  expect top_rows(shown([other, label]), 4) == "1230 1230"
+}
+
+test "both copies slide together, even if only one eye would lose part of it" {
+  label = [marked(Art.parse("123"), each(1, 0, -50), 0, 0)]
+  expect top_rows(shown(label, [4]), 8) == "00001230 12300000"
+  expect top_rows(shown(label, [-5]), 8) == "12300000 00000123"
+}
+
+test "they do at the right edge too" {
+  (shift, in_left, in_right) = each((4, 383, 379), (5, 383, 378), (-5, 378, 383))
+  frame = shown([marked(Art.parse("7"), each(382, 900), 0, 0)], [shift])
+  expect lit_pixels(frame.left) == [(in_left, 0, 7)]
+  expect lit_pixels(frame.right) == [(in_right, 0, 7)]
+}
+
+test "it slides sideways if its two copies just fit, and otherwise only up or down" {
+  shifts = [each(4, -4)]
+  (fits, too_wide) = (pattern(380, 2), pattern(381, 2))
+  expect shown([marked(fits, 50, -1, 0)], shifts) == shown([unmarked(fits, 2, 0, 0)], shifts)
+  expect shown([marked(too_wide, 50, -1, 0)], shifts)
+    == shown([unmarked(too_wide, 50, 0, 0)], shifts)
+}
+
+test "a shift that's wider than the picture leaves the copy that can be seen where it is" {
+  (x, shift) = each((200, 384), (1 << 62, Int.max_value()), (1 << 62, Int.min_value()))
+  frame = shown([marked(Art.parse("7"), x, -3, 0)], [shift])
+  expect frame == shown([unmarked(Art.parse("7"), x, 0, 0)], [shift])
+  expect frame.left.is_black() != frame.right.is_black()
+}
+
+test "marked art with no pixels shows nothing" {
+  expect shown([marked(pattern(each(0, 3), 0), each(-9, 999), each(-9, 999), 0)]) == shown([])
+}
+
+test "a program can still take a sprite apart by its four fields" {
+  Sprite { art, x, y, depth } = marked(Art.parse("123"), -9, 0, 1)
+  expect top_rows(shown([Sprite { art, x: x + 1, y, depth }]), 4) == "1230 1230"
+}
