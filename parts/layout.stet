@@ -328,9 +328,11 @@ pub proof fn copies_are_one_shift_apart(x: Int, shift: Int) {
 
 // Returns the part of start..start + size that's within 0..limit, or none if that's empty.
 fn visible_span(start: i128, size: Size, limit: Size) -> (Size, Size)? {
-  first = max(start, 0)
-  end = min(start + size, limit)
-  if first < end { (Int(first), Int(end)) } else { none }
+  // What's left after this fits in an Int, whose arithmetic is quicker.
+  if not (-size < start < limit) { return none }
+  first = max(Int(start), 0)
+  end = min(Int(start) + size, limit)
+  if first < end { (first, end) } else { none }
 }
 
 // Returns the sprites' positions in the list. The sort is stable, so at one depth a later sprite
