@@ -1,5 +1,5 @@
 import ./cells { Borrowed, Shared }
-import ./model { mixed_shifts, plain_picture, random_scene, solid }
+import ./model { half_marked_scene, mixed_shifts, plain_picture, random_scene, solid }
 
 // Returns the first column that differs from the plain version's.
 fn first_difference(sprites: [Sprite], shifts: [Int]) -> (Eye, Int)? {
@@ -70,6 +70,23 @@ test "crowds that need several words for a column match the plain version" {
 
 test "any position and shift match the plain version" (x: Int, y: Int, shift: Int) {
   expect first_difference([Sprite { art: Art.parse("12\n34"), x, y }], [shift]) is none
+}
+
+test "generated scenes with marks match the plain version" (seed: Int, count: u8) {
+  expect first_difference(half_marked_scene(seed, count % 40), mixed_shifts) is none
+}
+
+test "so does a marked sprite with any position and shift" (x: Int, y: Int, shift: Int) {
+  art = Art.parse("12\n34").kept_in_view()
+  expect first_difference([Sprite { art, x, y }], [shift]) is none
+}
+
+test "so does marked art that only just fits, or only just doesn't" {
+  shift = each(0, 3, -3, 380)
+  spare = each(-1, 0, 1)
+  art = Art.draw(width - shift.abs() - spare, height - spare, (x, y) => u8(1 + (x + 3 * y) % 15))
+  (x, y) = each((-7, 300), (300, -7))
+  expect first_difference([Sprite { art: art.kept_in_view(), x, y }], [shift]) is none
 }
 
 test "a huge shift can bring one copy back from far away" {

@@ -11,13 +11,14 @@ pub fn plain_picture(sprites: [Sprite], shifts: [Int], eye: Eye) -> List<u8> {
   var shades = List.filled(384 * 224, u8(0)), depths = List.filled(384 * 224, Int.max_value())
   for sprite in sprites {
     shift = shifts[sprite.depth]
-    in_right_eye = i128(sprite.x) - shift.floor_div(2)
+    (corner_x, corner_y) = plain_corner(sprite, shift)
+    in_right_eye = i128(corner_x) - shift.floor_div(2)
     left = if eye is :left { in_right_eye + shift } else { in_right_eye }
     for across in 0..sprite.art.width {
       for down in 0..sprite.art.height {
         shade = sprite.art.get(across, down) else continue
         x = left + across
-        y = i128(sprite.y) + down
+        y = i128(corner_y) + down
         if not (0 <= x < 384 and 0 <= y < 224) { continue }
         at = Int(x * 224 + y)
         if sprite.depth <= depths[at] { (shades[at], depths[at]) = (shade, sprite.depth) }
@@ -26,6 +27,27 @@ pub fn plain_picture(sprites: [Sprite], shifts: [Int], eye: Eye) -> List<u8> {
   }
 
   shades
+}
+
+// A marked sprite tries every column and every row, and takes the nearest where it's whole.
+fn plain_corner(sprite: Sprite, shift: Int) -> (Int, Int) {
+  if not sprite.art.is_kept_in_view { return (sprite.x, sprite.y) }
+  var columns = List<Int>(), rows = List<Int>()
+  for x in 0..=384 {
+    in_right_eye = i128(x) - shift.floor_div(2)
+    edges = [in_right_eye, in_right_eye + shift]
+    if edges.all(edge => edge >= 0 and edge + sprite.art.width <= 384) { columns.push(x) }
+  }
+
+  for y in 0..=224 {
+    if y + sprite.art.height <= 224 { rows.push(y) }
+  }
+
+  (nearest(columns, sprite.x) else sprite.x, nearest(rows, sprite.y) else sprite.y)
+}
+
+fn nearest(choices: [Int], wanted: Int) -> Int? {
+  choices.min_by(choice => max(i128(choice) - wanted, i128(wanted) - choice))
 }
 
 // Odd, even, zero and negative, and not in order.
@@ -46,6 +68,13 @@ pub fn random_scene(seed: Int, count: Size) -> List<Sprite> {
     sprites.push(Sprite { art, x, y, depth: rng.below(mixed_shifts.size) })
   }
 
+  sprites
+}
+
+// Such a scene, with every other sprite marked to be kept in view.
+pub fn half_marked_scene(seed: Int, count: Size) -> List<Sprite> {
+  var sprites = random_scene(seed, count)
+  for at, edit sprite in sprites { sprite.art = sprite.art.kept_in_view(at % 2 == 0) }
   sprites
 }
 

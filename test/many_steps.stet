@@ -1,11 +1,11 @@
 // Runs a frame in 20,000 steps, with few sprites and with very many. A step that did a frame's work
-// again, such as laying out the sprites, would take minutes.
+// again, such as laying out the sprites, would take minutes. The many are also run marked.
 
 import random
 import ../mirrorscope { Art, Sprite, Viewer, height, width }
 
-fn scatter(count: Size) -> List<Sprite> {
-  art = Art.draw(8, 8, (x, y) => if x == y { none } else { u8(x + y) })
+fn scatter(count: Size, is_marked: Bool) -> List<Sprite> {
+  art = Art.draw(8, 8, (x, y) => if x == y { none } else { u8(x + y) }).kept_in_view(is_marked)
   var rng = random.new(1)
   List.filled_by(count, n => Sprite {
     art,
@@ -16,8 +16,8 @@ fn scatter(count: Size) -> List<Sprite> {
 }
 
 fn main() -> u8 {
-  for count in [2, 100_000] {
-    sprites = scatter(count)
+  for (count, is_marked) in [(2, false), (100_000, false), (100_000, true)] {
+    sprites = scatter(count, is_marked)
     var viewer = Viewer.new([6, 3, 0])
     whole = viewer.show(sprites)
 

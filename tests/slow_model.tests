@@ -6,7 +6,7 @@ import ../mirrorscope {
   Eye, Fault, Faults, LastColumn, NextColumn, Picture, Progress, Sprite, Status, Swing, Viewer,
 }
 import ../parts/mirror { Mirror }
-import ../parts/model { mixed_shifts, plain_picture, random_scene }
+import ../parts/model { half_marked_scene, mixed_shifts, plain_picture, random_scene }
 import ../parts/sync { fault_in }
 
 // `flashes` has the time at which each column really flashed.
@@ -119,7 +119,7 @@ fn upset(edit rng: random.Rng, edit viewer: Viewer, edit plain: Plain) {
 
 // Runs some frames, and returns how each one ended.
 fn compare(seed: Int, frames: Int) -> List<Status> {
-  sprites: List<Sprite> = random_scene(seed, 30)
+  sprites: List<Sprite> = random_scene(seed, 30) + half_marked_scene(~seed, 8)
   var rng = random.new(seed), viewer = Viewer.new(mixed_shifts), endings = List<Status>()
   var plain = Plain {
     eyes: [
