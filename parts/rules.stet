@@ -1,8 +1,11 @@
 // What an eye should see, in SPEC.md's terms. The claims about pictures are stated with these, and
 // none of it is built. It shares no code with the painter, so that one slip can't change both.
 
+import ./art { Art }
 import ./layout { Sprite }
-import ./screen { Eye, Shade }
+import ./screen { Eye, Shade, height, width }
+
+part slide_rules
 
 // The shade that an eye should see at (x, y): that of the frontmost sprite there, or else black.
 pub spec fn shade_seen(sprites: [Sprite], shifts: [Int], eye: Eye, x: Int, y: Int) -> Shade {
