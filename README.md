@@ -142,6 +142,7 @@ These cover the calls that return, and take the standard library's claims, such 
 - No frame begins while a slow one is unfinished.
 - `Art.parse` refuses a text exactly when its rows differ in width, or it has something other than hex digits and dots. The error names a row or a pixel that's at fault.
 - `show`, `start`, `step` and `finish` always end. Short of running out of memory, they and `look` can only panic if they're called out of turn, or in the three functions that turn a result of trigonometry into an integer. Those check its range on every call.
+- `set_swing`, `knock` and `set_sensor_covered` can reach two of those range checks, since at a pause they judge the mirror again. Short of running out of memory, they can't panic anywhere else.
 
 ## What's only tested
 - Every flash lands on its own column, at least 8 µs after the last, and within the frame's 20,000. test/every_swing.stet tries every period that's in step, with every reach up to 2,000, and the proofs above extend that to every lag, both eyes and every viewer. Wider reaches are sampled, and are all too fast.

@@ -298,6 +298,7 @@ pub fn Viewer.set_swing(edit self, eye: Eye, swing: Swing) {
   claim @mirror_of(eye) == Mirror { ..(old self).mirror_of(eye), swing }
   claim @differs_only_in_mirror(old self, eye)
   claim if @flash_times(eye) returns corrected { @is_judged_from(old self, eye, corrected) }
+  claim never panics except [Mirror.sense, tables.nearest_tick]
 
   @upset(eye, Mirror { ..@mirrors[Int(eye)], swing })
 }
@@ -308,6 +309,7 @@ pub fn Viewer.knock(edit self, eye: Eye, delay: Int) {
   claim @mirror_of(eye).is_knocked_from((old self).mirror_of(eye), delay)
   claim @differs_only_in_mirror(old self, eye)
   claim if @flash_times(eye) returns corrected { @is_judged_from(old self, eye, corrected) }
+  claim never panics except [Mirror.sense, tables.nearest_tick]
 
   var knocked = copy @mirrors[Int(eye)]
   knocked.knock(delay)
@@ -318,6 +320,7 @@ pub fn Viewer.set_sensor_covered(edit self, eye: Eye, is_covered: Bool) {
   claim @mirror_of(eye) == Mirror { ..(old self).mirror_of(eye), is_sensor_covered: is_covered }
   claim @differs_only_in_mirror(old self, eye)
   claim if @flash_times(eye) returns corrected { @is_judged_from(old self, eye, corrected) }
+  claim never panics except [Mirror.sense, tables.nearest_tick]
 
   @upset(eye, Mirror { ..@mirrors[Int(eye)], is_sensor_covered: is_covered })
 }
