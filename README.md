@@ -36,6 +36,7 @@ both dark: true
 |-|-|
 | `Art.parse(text)` | Reads art, a line for each row. A hex digit is one of 16 shades, and a dot is clear. |
 | `Art.draw(width, height, pixel)` | Asks a function for each pixel's shade, or none for clear. It asks once for each, down one column and then the next. |
+| `art.kept_in_view()` | Returns a copy that marks its sprite to be kept in view. `kept_in_view(false)` returns one that doesn't, and `art.is_kept_in_view` says which it is. |
 | `Viewer.new(shifts)` | Assigns a shift to each depth, nearest first. It's how many columns further right the left eye sees a sprite than the right eye does, so a positive one stands out of the screen. |
 | `viewer.show(sprites)` | Runs one frame of 20 ms, and returns its `left` and `right` pictures and its `status`. It fails if a sprite's depth has no shift. |
 | `picture.get(x, y)`, `column(x)`, `to_rows()`, `is_black()` | Read a picture of 384 by 224 shades. |
@@ -52,6 +53,27 @@ The table makes up for a mirror that drifts, until it has one of these faults. T
 | `:off_pace` | The period is outside 19,600 to 20,401 µs. |
 | `:off_beat` | The mirror is over 500 µs early or late. |
 | `:too_fast` | It swings so wide that there mightn't be 8 µs to build each column. That's a reach above 394 at the usual period. At others that are in step, the limit is from 387 to 400. |
+
+## Keeping a sprite in view
+A sprite is cut off at the edges, unless you mark it. To do that, give it `art.kept_in_view()`. The art that you began with stays unmarked, and the two share their pixels. With a new viewer like the one above:
+
+```stet
+label = Sprite { art: Art.parse("123").kept_in_view(), x: -50, y: -9, depth: 0 }
+frame = viewer.show([label])
+for picture in [frame.left, frame.right] {
+  Console.print(picture.to_rows()[..8].map(shade => shade.hex(1)).join(""))
+}
+```
+```text
+00001230
+12300000
+```
+
+- A marked sprite slides in from any edge and any distance, just far enough to be whole in both eyes. Its size is its art's whole rectangle, clear pixels included.
+- Its two copies slide together, so they stay their depth's shift apart. Near a side, it therefore moves for both eyes even if only one would have lost part of it.
+- It isn't slid sideways if its width and its shift, whether positive or negative, need more than 384 columns between them. It isn't slid up or down if it's over 224 high. It still slides the other way.
+- It keeps its depth and its place in the list, so other sprites can cover it as usual. Slow frames show it as whole ones do.
+- The mark belongs to the art, so if you change a marked sprite's art, mark the new art too.
 
 ## Slow motion
 A frame can also be stepped by the microsecond, looked at, and upset partway. With a new viewer, and the sprites above:
@@ -112,6 +134,12 @@ These cover the calls that return, and take the standard library's claims, such 
 - `get`, `column`, `to_rows` and `is_black` all read those same pixels.
 - Art that `Art.parse` accepts has the text's pixels. `Art.draw` keeps its function's pixels, which is proved for the functions that this package and its demo pass.
 
+**Marked sprites.** The claims about pictures include where a marked sprite slides to, in whole and slow frames, and parts/slide_rules.stet proves the first three of these about that place.
+- If there's anywhere that a marked sprite would be whole in both eyes, every pixel of it is inside both pictures, though other sprites may cover it. In each direction that has room, it goes to the nearest place where it's whole.
+- A sprite doesn't move if it's unmarked. Nor does it move in a direction in which it's already whole in both eyes, or has no room.
+- A scene with marks looks just like one with none, whose sprites were put by hand where they slide to.
+- Art from `Art.parse` and `Art.draw` is unmarked. `kept_in_view` sets the mark, and keeps the size and the pixels.
+
 **Going dark.**
 - If either mirror meets one of the first three faults' conditions, both pictures of that frame are black. This goes by how the mirror really moves, and not by the sensor's reading.
 - A mirror is never blamed for one of those three faults unless it's the first that it has. Whether it's too fast is only tested.
@@ -151,4 +179,4 @@ These cover the calls that return, and take the standard library's claims, such 
 - The picture comes back once the mirrors have settled.
 - `Art.draw` keeps the answers of other functions, including one that has state, and asks in the order given above.
 
-The pictures are also compared with a plain version's, on generated scenes and generated mistreatment of the mirrors. So is all that a look shows, under generated steps and upsets.
+The pictures are also compared with a plain version's, on generated scenes with and without marks, and generated mistreatment of the mirrors. So is all that a look shows, under generated steps and upsets.
