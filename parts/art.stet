@@ -49,7 +49,6 @@ pub fn Art.draw(width: Size, height: Size, pixel: fn(Int, Int) -> Shade?) -> Art
 
   var cells = List.filled(column_start(width, height), clear)
   for x in 0..width {
-    invariant cells.size == cell_index(width, 0, height)
     invariant every at in cell_index(x, 0, height)..cells.size { cells[at] == clear }
     invariant every done in 0..x {
       every y in 0..height {
@@ -58,12 +57,12 @@ pub fn Art.draw(width: Size, height: Size, pixel: fn(Int, Int) -> Shade?) -> Art
     }
 
     for y in 0..height {
-      invariant cells.size == cell_index(width, 0, height)
       invariant every at in cell_index(x, y, height)..cells.size { cells[at] == clear }
       invariant every row in 0..y {
         cells[cell_index(x, row, height)] == (pixel(x, row) else clear)
       }
 
+      // Drawing this column leaves the earlier ones alone.
       invariant every done in 0..x {
         every row in 0..height {
           cells[cell_index(done, row, height)] == (pixel(done, row) else clear)
