@@ -127,22 +127,24 @@ It films an aquarium while one mirror drifts and the other gets knocked, and the
 bench/main.stet times whole frames, with both eyes and the simulated mirrors. On one core of a Xeon, a frame takes about 0.07 ms with 100 sprites of 32 by 32, 0.3 ms with 1,000 of 16 by 16, and 35 ms with 100,000 of 8 by 8. Running a frame in 20,000 steps adds about 0.2 ms. A `look` after every step adds up to about 50 ms more, since it copies both pictures.
 
 ## What's proved
-These cover the calls that return, and take the standard library's claims, such as its sort's, on trust.
+These rules cover the calls that return, and take the standard library's claims, such as its sort's, on trust. The proofs leave out the trigonometry, so two things that these rules rest on are only tested:
+- **That each flash lands on its own column.** Every rule below about what a lit picture shows depends on this, in whole and slow frames.
+- **Which swings are too fast.** So it's proved that the viewer goes dark for the other three faults, but only tested that a healthy one lights up.
 
 **The pictures.** parts/rules.stet says what an eye should see, and shares no code with the painter.
-- In a `:lit` frame, every pixel of both pictures is that of the nearest sprite there, or black if there's none. At one depth, the later sprite wins. Each sprite is on the same rows for both eyes, and its copies are exactly its depth's shift apart. This holds for any sprites and shifts, **if each flash lands on its own column.** That they do is trigonometry, and is only tested.
+- In a `:lit` frame, every pixel of both pictures is that of the nearest sprite there, or black if there's none. At one depth, the later sprite wins. Each sprite is on the same rows for both eyes, and its copies are exactly its depth's shift apart. This holds for any sprites and shifts.
 - `get`, `column`, `to_rows` and `is_black` all read those same pixels.
 - Art that `Art.parse` accepts has the text's pixels. `Art.draw` keeps its function's pixels, which is proved for the functions that this package and its demo pass.
 
-**Marked sprites.** The claims about pictures include where a marked sprite slides to, in whole and slow frames, and parts/slide_rules.stet proves the first three of these about that place.
+**Marked sprites.** These hold in whole and slow frames. parts/slide_rules.stet has the first three.
 - If there's anywhere that a marked sprite would be whole in both eyes, every pixel of it is inside both pictures, though other sprites may cover it. In each direction that has room, it goes to the nearest place where it's whole.
 - A sprite doesn't move if it's unmarked. Nor does it move in a direction in which it's already whole in both eyes, or has no room.
 - A scene with marks looks just like one with none, whose sprites were put by hand where they slide to.
 - Art from `Art.parse` and `Art.draw` is unmarked. `kept_in_view` sets the mark, and keeps the size and the pixels.
 
 **Going dark.**
-- If either mirror meets one of the first three faults' conditions, both pictures of that frame are black. This goes by how the mirror really moves, and not by the sensor's reading.
-- A mirror is never blamed for one of those three faults unless it's the first that it has. Whether it's too fast is only tested.
+- If either mirror has no signal, is off pace or is off the beat, both pictures of that frame are black. This goes by how the mirror really moves, and not by the sensor's reading.
+- A mirror is blamed for one of those three faults only if it has it, and has none that's higher in the table of faults.
 - Whenever the status isn't `:lit`, both pictures are black.
 - A whole frame is `:lit` exactly when both mirrors have a table of flash times, and it isn't one of the two good frames after a lost one.
 
@@ -151,13 +153,13 @@ These cover the calls that return, and take the standard library's claims, such 
 - Both mirrors move on in every frame, lit or dark. Each slips by its period's error, and then halves its lag.
 - A mirror that isn't off pace is back on the beat within seven frames of any knock, and stays there while it's left alone.
 - A lag of up to 500 µs delays each flash by just that much. It changes neither where a flash lands nor whether the mirror has a fault.
-- While a mirror is on the beat, its flash times depend on nothing but how it's swinging now.
+- Apart from that delay, a mirror that's in step has flash times that depend only on its present swing.
 
 **Two columns for each eye.**
 - Building and flashing take turns, so no column is built until all those before it have been flashed. Each is built over the one from two flashes ago, and a sweep allocates no memory.
-- A frame changes nothing in the viewer but those columns, the mirrors and the wait to relock. So no other part of a picture is kept for the next frame. Nothing would stop new code from holding a copy of a column until the frame ends.
+- A frame changes nothing in the viewer but those columns, the mirrors and the wait to relock. So no other part of a picture is kept for the next frame. The proof doesn't rule out a further copy of a column during a frame.
 
-**Slow frames.** What's said here about lit pictures has the same condition as above, for each table that the frame uses. parts/slow_rules.stet has the first two.
+**Slow frames.** parts/slow_rules.stet has the first two.
 - However an undisturbed frame is cut into steps, it gives the same pictures and status as a whole one, and leaves the mirrors and the wait to relock the same. A look changes nothing.
 - After any steps and upsets, a frame finishes either lit, with the right pictures, or black in both eyes.
 - A step makes just the flashes whose times the clock has reached.
@@ -169,14 +171,16 @@ These cover the calls that return, and take the standard library's claims, such 
 - A frame, whole or slow, is refused exactly when a sprite's depth has no shift, and the viewer is then unchanged. The error from `show` names the first such sprite.
 - No frame begins while a slow one is unfinished.
 - `Art.parse` refuses a text exactly when its rows differ in width, or it has something other than hex digits and dots. The error names a row or a pixel that's at fault.
-- `show`, `start`, `step` and `finish` always end. Short of running out of memory, they and `look` can only panic if they're called out of turn, or in the three functions that turn a result of trigonometry into an integer. Those check its range on every call.
-- `set_swing`, `knock` and `set_sensor_covered` can reach two of those range checks, since at a pause they judge the mirror again. Short of running out of memory, they can't panic anywhere else.
+- `show`, `start`, `step` and `finish` always end. They and `look` can only panic if they're called out of turn, or in one of three range checks on the results of trigonometry. It's only tested that those checks always pass.
+- `set_swing`, `knock` and `set_sensor_covered` can only panic in two of those range checks, which they reach when they judge a mirror again at a pause.
+
+The last two rules assume that there's enough memory, and that your numbers are in range. Your own code panics if it passes a negative step, a reach outside 0 to 1,000,000,000 or a period outside 1 to 1,000,000,000, or if it asks a picture for a pixel or a column outside its edges.
 
 ## What's only tested
 - Every flash lands on its own column, at least 8 µs after the last, and within the frame's 20,000. test/every_swing.stet tries every period that's in step, with every reach up to 2,000, and the proofs above extend that to every lag, both eyes and every viewer. Wider reaches are sampled, and are all too fast.
 - The sensor's times and the mirror's path follow a sine, and their trigonometry never panics.
 - `mirror_at` is where the mirror points, and a picture so far is the scene up to the last flash.
-- The picture comes back once the mirrors have settled.
+- A swing is too fast just where the table of faults says. So a new viewer lights up, and the picture comes back once the mirrors have settled.
 - `Art.draw` keeps the answers of other functions, including one that has state, and asks in the order given above.
 
 The pictures are also compared with a plain version's, on generated scenes with and without marks, and generated mistreatment of the mirrors. So is all that a look shows, under generated steps and upsets.
