@@ -136,3 +136,76 @@ test "a program can still take a sprite apart by its four fields" {
   Sprite { art, x, y, depth } = marked(Art.parse("123"), -9, 0, 1)
   expect top_rows(shown([Sprite { art, x: x + 1, y, depth }]), 4) == "1230 1230"
 }
+
+// Art whose two copies can't both be whole. The numbered cases are the owner's.
+
+// Expects both pictures to be those of the same art, unmarked, at `to`, and returns them.
+fn expect_slide(art: Art, shift: Int, from: (Int, Int), to: (Int, Int)) -> Frame {
+  frame = shown([marked(art, from.0, from.1, 0)], [shift])
+  expect frame == shown([unmarked(art, to.0, to.1, 0)], [shift])
+  frame
+}
+
+// How many columns have any light in them, for the left eye and the right.
+fn lit_columns(frame: Frame) -> (Int, Int) {
+  var left = 0, right = 0
+  for x in 0..384 {
+    left += Int(frame.left.column(x).any(shade => shade != 0))
+    right += Int(frame.right.column(x).any(shade => shade != 0))
+  }
+
+  (left, right)
+}
+
+test "wide case 1: a caption slides in from the right, though its copies can't both be whole" {
+  frame = expect_slide(pattern(381, 2), 4, (each(50, 1000, Int.max_value()), 0), (2, 0))
+  expect lit_columns(frame) == (380, 381)
+}
+
+test "wide case 1: it slides in from the left too" {
+  frame = expect_slide(pattern(381, 2), 4, (each(-1000, Int.min_value()), 0), (1, 0))
+  expect lit_columns(frame) == (381, 380)
+}
+
+test "wide case 2: art as wide as the picture only slides if that shows more of it" {
+  art = pattern(384, 2)
+  for x in -2..=2 { _ = expect_slide(art, 4, (x, 0), (x, 0)) }
+  expect lit_columns(shown([marked(art, 0, 0, 0)], [4])) == (382, 382)
+  _ = expect_slide(art, 4, each((3, 0), (50, -9)), (2, 0))
+}
+
+test "wide case 3: the shift's sign decides which eye sees it whole" {
+  (shift, columns) = each((40, (344, 350)), (-40, (350, 344)))
+  expect lit_columns(expect_slide(pattern(350, 2), shift, (100, 0), (20, 0))) == columns
+}
+
+test "wide case 4: an odd shift" {
+  (from, to) = each((900, 2), (-900, -1))
+  _ = expect_slide(pattern(382, 2), each(5, -5), (from, 0), (to, 0))
+}
+
+test "wide case 5: narrow art slides at the largest shift that lets the eyes share a column" {
+  frame = expect_slide(Art.parse("123"), 383, (1000, 0), (191, 0))
+  expect top_row(frame.left, 384).ends_with("0001") and top_row(frame.right, 4) == "1230"
+}
+
+test "wide case 5: at the next shift, it only slides up or down" {
+  _ = expect_slide(Art.parse("123"), each(384, -384), (200, -3), (200, 0))
+}
+
+test "wide case 6: art with room is whole, and art wider than the picture isn't slid sideways" {
+  _ = expect_slide(pattern(380, 2), 4, (1000, 0), (2, 0))
+  _ = expect_slide(pattern(385, 2), 4, (50, -1), (50, 0))
+}
+
+test "wide case 7: a slow frame shows it as a whole one does" {
+  art = pattern(381, 2)
+  var viewer = Viewer.new([4])
+  viewer.start([marked(art, 1000, 0, 0)])
+  viewer.step(12_838)
+  pause = viewer.look()
+  expect lit_pixels(pause.right.picture)
+    == lit_pixels(shown([unmarked(pattern(4, 2), 0, 0, 1)]).right)
+  expect pause.left.picture.is_black()
+  expect viewer.finish() == shown([unmarked(art, 2, 0, 0)], [4])
+}
