@@ -89,6 +89,22 @@ test "so does marked art that only just fits, or only just doesn't" {
   expect first_difference([Sprite { art: art.kept_in_view(), x, y }], [shift]) is none
 }
 
+// These go a little past the limits for a slide sideways, and past where anything can be seen.
+type Width = Int where 0 <= it <= 386
+type Shift = Int where -386 <= it <= 386
+type Nearby = Int where -700 <= it <= 700
+
+test "so does marked art of any width, at any shift" (across: Width, shift: Shift, x: Nearby) {
+  art = Art.draw(across, 1, (column, _) => u8(1 + column % 15)).kept_in_view()
+  expect first_difference([Sprite { art, x, y: -1 }], [shift]) is none
+}
+
+test "so does marked art at the limits of both" {
+  art = Art.draw(each(1, 2, 383, 384, 385), 1, (x, _) => u8(1 + x % 15)).kept_in_view()
+  shift = each(-384, -383, -1, 1, 383, 384)
+  expect first_difference([Sprite { art, x: each(-400, 0, 400) }], [shift]) is none
+}
+
 test "a huge shift can bring one copy back from far away" {
   sprites = [Sprite { art: solid(1, 1, 7), x: 1 << 62 }]
   expect shade_at(sprites, [Int.max_value()], :right, 1, 0) == 7

@@ -29,14 +29,12 @@ pub fn plain_picture(sprites: [Sprite], shifts: [Int], eye: Eye) -> List<u8> {
   shades
 }
 
-// A marked sprite tries every column and every row, and takes the nearest where it's whole.
+// A marked sprite tries every position, and takes the nearest of those that show the most of it.
 fn plain_corner(sprite: Sprite, shift: Int) -> (Int, Int) {
   if not sprite.art.is_kept_in_view { return (sprite.x, sprite.y) }
   var columns = List<Int>(), rows = List<Int>()
-  for x in 0..=384 {
-    in_right_eye = i128(x) - shift.floor_div(2)
-    edges = [in_right_eye, in_right_eye + shift]
-    if edges.all(edge => edge >= 0 and edge + sprite.art.width <= 384) { columns.push(x) }
+  if sprite.art.width <= 384 and -384 < shift < 384 {
+    columns = best_columns(sprite.art.width, shift)
   }
 
   for y in 0..=224 {
@@ -44,6 +42,23 @@ fn plain_corner(sprite: Sprite, shift: Int) -> (Int, Int) {
   }
 
   (nearest(columns, sprite.x) else sprite.x, nearest(rows, sprite.y) else sprite.y)
+}
+
+// Each x at which the two eyes together see the most columns. Outside these, neither sees any.
+fn best_columns(art_width: Size, shift: Int) -> List<Int> {
+  var best = List<Int>(), most = 0
+  for x in -600..=600 {
+    in_right_eye = x - shift.floor_div(2)
+    var seen = 0
+    for edge in [in_right_eye, in_right_eye + shift] {
+      for across in 0..art_width { seen += Int(0 <= edge + across < 384) }
+    }
+
+    if seen > most { (best, most) = ([], seen) }
+    if seen == most { best.push(x) }
+  }
+
+  best
 }
 
 fn nearest(choices: [Int], wanted: Int) -> Int? {

@@ -1,5 +1,5 @@
-// What the owner asks of a marked sprite. These go by where it would be whole, and not by how
-// `corner_seen` works out a slide.
+// What the owner asks of a marked sprite. These go by how much of it would be seen in each place,
+// and not by how `corner_seen` works out a slide.
 
 part of rules
 
@@ -36,6 +36,29 @@ pub proof fn slides_just_far_enough(sprite: Sprite, shift: Int, other: Int) {
 
   claim if fits_down(sprite.art, other) {
     fits_down(sprite.art, corner.1) and distance(corner.1, sprite.y) <= distance(other, sprite.y)
+  }
+}
+
+// No position shows more of its columns, counting both eyes, and none that shows as many is nearer.
+pub proof fn shows_all_that_it_can(sprite: Sprite, shift: Int, other: Int) {
+  require sprite.art.is_kept_in_view, can_be_shared(sprite.art, shift)
+
+  spec x = corner_seen(sprite, shift).0
+
+  claim columns_seen(sprite.art, x, shift) >= columns_seen(sprite.art, other, shift)
+  claim if columns_seen(sprite.art, other, shift) == columns_seen(sprite.art, x, shift) {
+    distance(x, sprite.x) <= distance(other, sprite.x)
+  }
+}
+
+// It's never left out of sight at the sides: each eye has at least one of its columns.
+pub proof fn both_eyes_have_some_of_it(sprite: Sprite, shift: Int) {
+  require sprite.art.is_kept_in_view, can_be_shared(sprite.art, shift)
+
+  spec x = corner_seen(sprite, shift).0
+
+  claim every eye: Eye {
+    columns_inside(edge_seen(x, shift, eye), sprite.art.width) >= 1
   }
 }
 
@@ -93,5 +116,22 @@ spec fn fits_across(art: Art, x: Int, shift: Int) -> Bool {
 }
 
 spec fn fits_down(art: Art, y: Int) -> Bool { 0 <= y <= height - art.height }
+
+// The owner's limits: the art is no wider than the picture, and the eyes can share a column of it.
+spec fn can_be_shared(art: Art, shift: Int) -> Bool { 1 <= art.width <= 384 and -384 < shift < 384 }
+
+// How many columns of art at this x are in the picture, counting both eyes together.
+spec fn columns_seen(art: Art, x: Int, shift: Int) -> Int {
+  columns_inside(edge_seen(x, shift, :left), art.width)
+    + columns_inside(edge_seen(x, shift, :right), art.width)
+}
+
+// How many of the `count` columns that begin at `edge` are in the picture.
+spec fn columns_inside(edge: Int, count: Int) -> Int {
+  claim result == max(min(edge + count, width) - max(edge, 0), 0)
+
+  if count <= 0 { return 0 }
+  columns_inside(edge, count - 1) + Int(0 <= edge + count - 1 < width)
+}
 
 spec fn distance(a: Int, b: Int) -> Int { max(a - b, b - a) }
