@@ -1,9 +1,7 @@
 # Notes
 
 ## Open questions about the spec
-- **Should a marked sprite slide in one eye alone?** The ticket slides it for the eye that would lose part of it, but that would change the distance between its copies, which rule 2 forbids. So both copies slide together, just far enough to be whole in both eyes. With a shift of 4, marked `123` at x = 0 begins in columns 4 and 0, and not in 2 and 0. This only matters at the sides, at a depth whose shift isn't 0.
-- **What if the art fits the picture, but its two copies don't both fit?** That's when its width and the size of its shift add up to more than 384. No slide makes it whole in both eyes, so it isn't slid sideways, just like art that's too wide. The alternative is to slide it until one eye sees all of it.
-- **Is it all right that the mark is on a sprite's art?** A caller writes `Sprite { art: label.kept_in_view() }`. A new field on Sprite would stop today's programs from building, wherever they take one apart as `Sprite { art, x, y, depth }`. The cost is that the mark goes wherever that copy of the art does, so a sprite that's given other art has that art's mark.
+None.
 
 ## Rules that must always hold
 1. A sprite is on the same rows for both of my eyes.
@@ -21,6 +19,8 @@
 13. I see all of a marked sprite whenever there's room for it, apart from what other sprites cover. There's room when it can be whole in both eyes without breaking rule 2.
 14. A marked sprite that's already whole in both eyes doesn't move.
 15. Marking a sprite changes where that sprite is, and nothing else.
+16. If its art is no wider than the picture, and its shift is under 384 either way, I see as many of a marked sprite's columns as any position could show, counting both eyes together, and apart from what other sprites cover.
+17. A marked sprite moves no further than rules 13 and 16 need.
 
 ## Other rules
 - A depth's shift is the whole distance between the two eyes' copies. Shifts needn't shrink with distance.
@@ -29,7 +29,7 @@
 - Shade 0 is black, and covers what's behind it. Only a clear pixel doesn't.
 - The left eye sees a sprite at x plus half its shift, rounded up. The right eye sees it at x minus half, rounded down.
 - A sprite may be anywhere. Whatever is outside after any slide is clipped, for each eye separately. Its depth needs a shift even if it's out of sight.
-- A marked sprite slides in from any distance, just far enough for its art's whole rectangle to be in both pictures. Sideways and up or down are decided separately, and it doesn't slide in a direction that has no room.
+- Sideways and up or down are decided separately, so a marked sprite that's too large to slide one way still slides the other, even if that leaves it out of sight.
 - A new viewer is already in step, so its first frame is lit.
 - A mirror whose period is off slips by that much in each frame, before its drive halves the lag. So it settles about that far from the beat.
 - A lag is measured to the nearest beat, so a knock of a whole frame changes nothing.

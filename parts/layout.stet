@@ -180,13 +180,19 @@ inline fn corner(sprite: Sprite, shift: Int) -> (Int, Int) {
   )
 }
 
-// Returns the position nearest to `start` that has both copies within 0..limit, or `start` if there
-// isn't one.
+// Returns the position nearest to `start` that has the most of both copies within 0..limit. If they
+// can't both be whole, and the art is too large or the eyes can't share any of it, it stays put.
 fn slide_in(start: Int, size: Size, shift: Int, limit: Size) -> Int {
   spare = limit - size
-  if not (-spare <= shift <= spare) { return start }
-  lowest = max(shift >> 1, (shift >> 1) - shift)
-  start.clamp(lowest, lowest + spare - shift.abs())
+  has_room = -spare <= shift <= spare
+  can_be_shared = spare >= 0 and -limit < shift < limit
+  if not (has_room or can_be_shared) { return start }
+
+  // The positions at which the first copy begins at 0, and the last ends at the limit. Between them
+  // both are whole, or else one gains just what the other loses.
+  at_zero = max(shift >> 1, (shift >> 1) - shift)
+  at_limit = at_zero + spare - shift.abs()
+  start.clamp(min(at_zero, at_limit), max(at_zero, at_limit))
 }
 
 // Returns one eye's origin and span, for art whose first `skipped` rows are above the picture.

@@ -20,12 +20,19 @@ pub spec fn pixel_seen(sprite: Sprite, shifts: [Int], eye: Eye, x: Int, y: Int) 
   sprite.art.pixel(x - edge_seen(across, shift, eye), y - down)
 }
 
-// A sprite's x and y, once a marked one has slid in. Its two copies slide as one rectangle.
+// A sprite's x and y, once a marked one has slid in. Its two copies slide as one rectangle. If the
+// art fits the picture but that rectangle doesn't, it slides until it reaches both sides.
 pub spec fn corner_seen(sprite: Sprite, shift: Int) -> (Int, Int) {
   if not sprite.art.is_kept_in_view { return (sprite.x, sprite.y) }
   left = edge_seen(sprite.x, shift, :left)
   right = edge_seen(sprite.x, shift, :right)
-  across = slide(min(left, right), max(left, right) + sprite.art.width, 384)
+  (first, end) = (min(left, right), max(left, right) + sprite.art.width)
+  across = if end - first > 384 and sprite.art.width <= 384 and -384 < shift < 384 {
+    slide_over(first, end, 384)
+  } else {
+    slide(first, end, 384)
+  }
+
   down = slide(sprite.y, sprite.y + sprite.art.height, 224)
   (sprite.x + across, sprite.y + down)
 }
@@ -34,6 +41,9 @@ pub spec fn corner_seen(sprite: Sprite, shift: Int) -> (Int, Int) {
 spec fn slide(first: Int, end: Int, limit: Int) -> Int {
   if end - first > limit { 0 } else { max(-first, 0) - max(end - limit, 0) }
 }
+
+// How far first..end, which is longer than 0..limit, has to move to cover all of it.
+spec fn slide_over(first: Int, end: Int, limit: Int) -> Int { max(limit - end, 0) - max(first, 0) }
 
 // The right eye sees a sprite half its shift to the left, and the left eye a whole shift from
 // there.

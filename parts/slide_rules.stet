@@ -62,15 +62,19 @@ pub proof fn both_eyes_have_some_of_it(sprite: Sprite, shift: Int) {
   }
 }
 
-// A sprite only moves in a direction if it's marked, it's cut off that way, and moving cures that.
-// So one that's already whole in both eyes doesn't move, and nor does one that has no room.
-pub proof fn moves_only_to_be_whole(sprite: Sprite, shift: Int) {
+// A sprite only moves in a direction if it's marked, it's cut off that way, and moving cures that
+// or, sideways and within the owner's limits, shows more of it. So one that's already whole in both
+// eyes doesn't move.
+pub proof fn moves_only_to_be_seen(sprite: Sprite, shift: Int) {
   spec corner = corner_seen(sprite, shift)
 
   claim if corner.0 != sprite.x {
     sprite.art.is_kept_in_view
       and not fits_across(sprite.art, sprite.x, shift)
-      and fits_across(sprite.art, corner.0, shift)
+      and (fits_across(sprite.art, corner.0, shift)
+        or (can_be_shared(sprite.art, shift)
+          and columns_seen(sprite.art, corner.0, shift)
+            > columns_seen(sprite.art, sprite.x, shift)))
   }
 
   claim if corner.1 != sprite.y {

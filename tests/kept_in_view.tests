@@ -113,12 +113,12 @@ test "they do at the right edge too" {
   expect lit_pixels(frame.right) == [(in_right, 0, 7)]
 }
 
-test "it slides sideways if its two copies just fit, and otherwise only up or down" {
+test "it slides both ways at once, whether its two copies just fit or just don't" {
   shifts = [each(4, -4)]
   (fits, too_wide) = (pattern(380, 2), pattern(381, 2))
   expect shown([marked(fits, 50, -1, 0)], shifts) == shown([unmarked(fits, 2, 0, 0)], shifts)
   expect shown([marked(too_wide, 50, -1, 0)], shifts)
-    == shown([unmarked(too_wide, 50, 0, 0)], shifts)
+    == shown([unmarked(too_wide, 2, 0, 0)], shifts)
 }
 
 test "a shift that's wider than the picture leaves the copy that can be seen where it is" {
