@@ -319,9 +319,10 @@ pub spec fn Layout.shade_at(self, eye: Eye, x: Int, y: Int) -> u8 {
 fn left_edge(x: Int, shift: Int, eye: Eye) -> i128 {
   claim result == edge_seen(x, shift, eye)
 
+  half = shift >> 1
   match eye {
-    :left => i128(x) + shift - (shift >> 1)
-    :right => i128(x) - (shift >> 1)
+    :left => i128(x) - half + shift
+    :right => i128(x) - half
   }
 }
 
