@@ -69,9 +69,10 @@ for picture in [frame.left, frame.right] {
 12300000
 ```
 
-- A marked sprite slides in from any edge and any distance, just far enough to be whole in both eyes. Its size is its art's whole rectangle, clear pixels included.
+- A marked sprite slides in from any edge and any distance, just far enough to be whole in both eyes if there's room. Its size is its art's whole rectangle, clear pixels included.
 - Its two copies slide together, so they stay their depth's shift apart. Near a side, it therefore moves for both eyes even if only one would have lost part of it.
-- It isn't slid sideways if its width and its shift, whether positive or negative, need more than 384 columns between them. It isn't slid up or down if it's over 224 high. It still slides the other way.
+- If its width and its shift, whether positive or negative, need more than 384 columns between them, its copies can't both be whole. It then slides sideways just far enough to show as many of its columns as it can, counting both eyes together, and stays put if it already shows that many. With a shift of 4, art 381 wide goes from x = 1000 to x = 2, where the eyes see 380 and 381 of its columns.
+- It isn't slid sideways if it's over 384 wide, or if its shift is 384 or more, positive or negative, since the eyes then can't share any part of it. It isn't slid up or down if it's over 224 high. It still slides the other way.
 - It keeps its depth and its place in the list, so other sprites can cover it as usual. Slow frames show it as whole ones do.
 - The mark belongs to the art, so if you change a marked sprite's art, mark the new art too.
 
@@ -136,9 +137,10 @@ These rules cover the calls that return, and take the standard library's claims,
 - `get`, `column`, `to_rows` and `is_black` all read those same pixels.
 - Art that `Art.parse` accepts has the text's pixels. `Art.draw` keeps its function's pixels, which is proved for the functions that this package and its demo pass.
 
-**Marked sprites.** These hold in whole and slow frames. parts/slide_rules.stet has the first three.
+**Marked sprites.** These hold in whole and slow frames. parts/slide_rules.stet has the first four.
 - If there's anywhere that a marked sprite would be whole in both eyes, every pixel of it is inside both pictures, though other sprites may cover it. In each direction that has room, it goes to the nearest place where it's whole.
-- A sprite doesn't move if it's unmarked. Nor does it move in a direction in which it's already whole in both eyes, or has no room.
+- If its art is from 1 to 384 wide, and its shift is under 384 either way, no position has more of its columns between the pictures' sides, counting both eyes together. It goes to the nearest that has that many, and each eye has at least one. This counts columns that are clear, covered, or above or below the picture.
+- A sprite doesn't move if it's unmarked, or in a direction in which it's already whole in both eyes. It only moves up or down to be whole that way, and sideways to be whole or, within those limits, to show more columns.
 - A scene with marks looks just like one with none, whose sprites were put by hand where they slide to.
 - Art from `Art.parse` and `Art.draw` is unmarked. `kept_in_view` sets the mark, and keeps the size and the pixels.
 
@@ -183,4 +185,4 @@ The last two rules assume that there's enough memory, and that your numbers are 
 - A swing is too fast just where the table of faults says. So a new viewer lights up, and the picture comes back once the mirrors have settled.
 - `Art.draw` keeps the answers of other functions, including one that has state, and asks in the order given above.
 
-The pictures are also compared with a plain version's, on generated scenes with and without marks, and generated mistreatment of the mirrors. So is all that a look shows, under generated steps and upsets.
+The pictures are also compared with a plain version's, on generated scenes with and without marks, generated widths and shifts of marked art, and generated mistreatment of the mirrors. So is all that a look shows, under generated steps and upsets.
