@@ -125,7 +125,7 @@ It films an aquarium while one mirror drifts and the other gets knocked, and the
 - **slow.gif** shows the pictures growing, where the mirrors point, and each eye's two columns, with captions. One frame runs to its end, and a second is knocked dark.
 
 ## Speed
-bench/main.stet times whole frames, with both eyes and the simulated mirrors. On one core of a Xeon, a frame takes about 0.07 ms with 100 sprites of 32 by 32, 0.3 ms with 1,000 of 16 by 16, and 35 ms with 100,000 of 8 by 8. Running a frame in 20,000 steps adds about 0.2 ms. A `look` after every step adds up to about 50 ms more, since it copies both pictures.
+bench/main.stet times whole frames, with both eyes and the simulated mirrors. On one core of a Xeon, a frame takes about 0.07 ms with 100 sprites of 32 by 32, 0.3 ms with 1,000 of 16 by 16, and 35 ms with 100,000 of 8 by 8. Running a frame in 20,000 steps adds about 0.2 ms. A `look` copies both pictures, so one after every step adds up to about 150 ms more. That's with the 100 sprites, keeping the previous look to read beside the new one, which measures 80 to 130 ms. Reading much of each look costs extra: if you compare both whole pictures with the previous look's every time, allow 300 ms a frame.
 
 ## What's proved
 These rules cover the calls that return, and take the standard library's claims, such as its sort's, on trust. The proofs leave out the trigonometry, so two things that these rules rest on are only tested:

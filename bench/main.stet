@@ -1,4 +1,4 @@
-// Times whole frames, and then slow ones. The real viewer would have 20 ms for each.
+// Times whole frames, then slow ones, and then looking. The real viewer would have 20 ms a frame.
 
 import random
 import extra/timing
@@ -15,6 +15,22 @@ fn scatter(count: Size, across: Size, down: Size) -> List<Sprite> {
     y: rng.below(height) - down / 2,
     depth: rng.below(depths),
   })
+}
+
+// Looks after every step, and reads each look beside the one before it.
+fn watch(edit viewer: Viewer, sprites: [Sprite]) -> Int {
+  viewer.start(sprites)
+  var previous = viewer.look(), changes = 0
+  for _ in 0..20_000 {
+    viewer.step(1)
+    pause = viewer.look()
+    changes += Int(pause.left.picture.get(200, 100) != previous.left.picture.get(200, 100))
+    changes += Int(pause.right.picture.get(200, 100) != previous.right.picture.get(200, 100))
+    previous = pause
+  }
+
+  _ = viewer.finish()
+  changes
 }
 
 fn main() {
@@ -46,6 +62,12 @@ fn main() {
         viewer.finish().left.get(200, 100)
       })
     }
+
+    (name, sprites) = scenes[1]
+    bench.time("{name}, with 20,000 looks", reaches, reach => {
+      viewer.set_swing(:left, Swing { reach })
+      watch(edit viewer, sprites)
+    })
   })
 
   Console.print(report.text())
