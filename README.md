@@ -52,7 +52,7 @@ The table makes up for a mirror that drifts, until it has one of these faults. T
 | `:no_signal` | The sensor is covered, or the reach is 224 or less. |
 | `:off_pace` | The period is outside 19,600 to 20,401 µs. |
 | `:off_beat` | The mirror is over 500 µs early or late. |
-| `:too_fast` | It swings so wide that there mightn't be 8 µs to build each column. That's a reach above 394 at the usual period. At others that are in step, the limit is from 387 to 400. |
+| `:too_fast` | It swings so wide that there mightn't be 8 µs to build each column. That's a reach above 394 at the usual period. At others that are in step, the limit is from 387 to 400. It can waver by a column from one period to the next: a reach of 394 is lit at 20,002 and 20,004 µs, but too fast at 20,003. |
 
 ## Keeping a sprite in view
 A sprite is cut off at the edges, unless you mark it. To do that, give it `art.kept_in_view()`. The art that you began with stays unmarked, and the two share their pixels. With a new viewer like the one above:

@@ -15,6 +15,22 @@ test "each limit is where it's said to be" {
   expect fault_of(period: 19_599) == :off_pace and fault_of(period: 20_402) == :off_pace
 }
 
+test "the limit for too fast wavers, but only by a column" {
+  expect fault_of(reach: 394, period: each(20_002, 20_004)) is none
+  expect fault_of(reach: 394, period: 20_003) == :too_fast
+
+  var previous = 387, dips = 0
+  for period in 19_600..=20_401 {
+    var limit = 386
+    while fault_of(reach: limit + 1, period) is none { limit += 1 }
+    expect (limit - previous).abs() <= 1
+    dips += Int(limit < previous)
+    previous = limit
+  }
+
+  expect dips == 17
+}
+
 test "a mirror at twice or half the pace is out of step, though it meets the beat" {
   expect fault_of(period: each(10_000, 40_000)) == :off_pace
 }
