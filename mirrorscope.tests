@@ -1,4 +1,5 @@
 import ./parts/model { mixed_shifts, plain_picture, random_scene, solid }
+import ./tests/helpers { Upset, lit_pixels, lost_by, new_viewer, upset, watch }
 
 fn shades_of(seen: Picture) -> List<u8> {
   var shades = List<u8>()
@@ -6,36 +7,13 @@ fn shades_of(seen: Picture) -> List<u8> {
   shades
 }
 
-// The pixels that have this shade, from left to right.
-fn places_of(seen: Picture, shade: u8) -> List<(Int, Int)> {
-  var places = List<(Int, Int)>()
-  for at, found in shades_of(seen) {
-    if found == shade { places.push((at / height, at % height)) }
-  }
-
-  places
-}
-
-// Shows some frames, and returns a letter for each: L if both eyes saw something, and - if neither
-// did.
-fn watch(edit viewer: Viewer, frames: Int) -> Text {
-  var letters = ""
-  for _ in 0..frames {
-    frame = viewer.show([Sprite { art: solid(4, 4, 15), x: 10 }])
-    expect frame.left.is_black() == frame.right.is_black()
-    letters.add(if frame.left.is_black() { "-" } else { "L" })
-  }
-
-  letters
-}
-
-type Shift = Int where -60 <= it <= 60
+type SmallShift = Int where -60 <= it <= 60
 type InnerX = Int where 30 <= it <= 350
 
 test "a sprite is on the same rows in both eyes, one shift apart, though the mirrors differ" (
   x: InnerX,
   y: Y,
-  shift: Shift,
+  shift: SmallShift,
 ) {
   var viewer = Viewer.new([0, shift])
   viewer.set_swing(:left, Swing { reach: 230, period: 20_333 })
@@ -43,10 +21,11 @@ test "a sprite is on the same rows in both eyes, one shift apart, though the mir
   viewer.knock(:right, -450)
   frame = viewer.show([Sprite { art: Art.parse("f.f\n.ff"), x, y, depth: 1 }])
 
-  in_right = places_of(frame.right, 15)
+  in_right = lit_pixels(frame.right)
   expect in_right.size == if y == height - 1 { 2 } else { 4 }
-  expect in_right[0].1 == y
-  expect places_of(frame.left, 15) == in_right.map(((across, down)) => (across + shift, down))
+  expect in_right[0].1 == y and in_right.all(pixel => pixel.2 == 15)
+  expect lit_pixels(frame.left)
+    == in_right.map(((across, down, shade)) => (across + shift, down, shade))
 }
 
 test "each eye sees a different side of what's behind a near sprite" {
@@ -62,37 +41,29 @@ test "each eye sees a different side of what's behind a near sprite" {
 }
 
 test "a knock on either mirror darkens both eyes until it has settled" {
-  var viewer = Viewer.new([0])
-  expect watch(edit viewer, 1) == "L"
+  var viewer = new_viewer()
+  expect watch(edit viewer, 1) == "lit"
   viewer.knock(each(Eye.all), each(-2000, 2000))
-  expect watch(edit viewer, 6) == "----LL"
+  expect watch(edit viewer, 6) == "lost lost relocking relocking lit lit"
 }
 
 test "both eyes stay dark for as long as either sensor is covered" {
-  var viewer = Viewer.new([0])
+  var viewer = new_viewer()
   eye = each(Eye.all)
   viewer.set_sensor_covered(eye, true)
-  expect watch(edit viewer, 5) == "-----"
+  expect watch(edit viewer, 5) == "lost lost lost lost lost"
   viewer.set_sensor_covered(eye, false)
-  expect watch(edit viewer, 4) == "--LL"
+  expect watch(edit viewer, 4) == "relocking relocking lit lit"
 }
 
 test "a swing that's too narrow, wide, slow or quick darkens both eyes" {
-  var viewer = Viewer.new([0])
+  var viewer = new_viewer()
   viewer.set_swing(
     each(Eye.all),
     each(Swing { reach: 200 }, Swing { reach: 400 }, Swing { period: 20_500 }, Swing { period: 1 }),
   )
 
-  expect watch(edit viewer, 4) == "----"
-}
-
-// The status of a frame in which only this eye's mirror has a fault.
-fn lost_by(eye: Eye, fault: Fault) -> Status {
-  match eye {
-    :left => :lost(Faults { left: fault, right: none })
-    :right => :lost(Faults { left: none, right: fault })
-  }
+  expect watch(edit viewer, 4) == "lost lost lost lost"
 }
 
 test "what's done to a mirror is blamed on that mirror" {
@@ -134,7 +105,7 @@ test "a refused frame takes no time" {
     depth: 1,
   }
 
-  expect viewer.show([]).status == :lost(Faults { left: :off_beat, right: none })
+  expect viewer.show([]).status == lost_by(:left, :off_beat)
 }
 
 test "each eye's flash times follow its own mirror" {
@@ -146,26 +117,21 @@ test "each eye's flash times follow its own mirror" {
   expect viewer.flash_times(:right) is none
 }
 
-type SomeReach = Int where 200 <= it <= 420
-type SomePeriod = Int where 19_500 <= it <= 20_500
-type Step = swing(Eye, SomeReach, SomePeriod) | knock(Eye, i16) | cover(Eye, Bool) | wait
+type RoughReach = Int where 200 <= it <= 420
+type RoughPeriod = Int where 19_500 <= it <= 20_500
+type RoughDelay = Int where -32_768 <= it <= 32_767
+type RoughUpset = Upset<RoughReach, RoughPeriod, RoughDelay>
 
 test "whatever is done to the mirrors, a frame is exact or black, and the picture comes back" (
   seed: Int,
-  steps: [Step; 6],
+  before_frames: [(Eye, RoughUpset)?; 6],
 ) {
   sprites = [Sprite { art: solid(450, 3, 2), x: -30, depth: 5 }] + random_scene(seed, 8)
   expected =
     (plain_picture(sprites, mixed_shifts, :left), plain_picture(sprites, mixed_shifts, :right))
   var viewer = Viewer.new(mixed_shifts)
-  for step in steps {
-    match step {
-      :swing(eye, reach, period) => viewer.set_swing(eye, Swing { reach, period })
-      :knock(eye, delay) => viewer.knock(eye, delay)
-      :cover(eye, is_covered) => viewer.set_sensor_covered(eye, is_covered)
-      :wait => {}
-    }
-
+  for before in before_frames {
+    if before is some((eye, change)) { upset(edit viewer, eye, change) }
     frame = viewer.show(sprites)
     if frame.status is :lit {
       expect (shades_of(frame.left), shades_of(frame.right)) == expected

@@ -1,5 +1,5 @@
 import ./cells { Borrowed, Shared }
-import ./model { half_marked_scene, mixed_shifts, plain_picture, random_scene, solid }
+import ./model { half_marked_scene, mixed_shifts, pattern, plain_picture, random_scene, solid }
 
 // Returns the first column that differs from the plain version's.
 fn first_difference(sprites: [Sprite], shifts: [Int]) -> (Eye, Int)? {
@@ -84,7 +84,7 @@ test "so does a marked sprite with any position and shift" (x: Int, y: Int, shif
 test "so does marked art that only just fits, or only just doesn't" {
   shift = each(0, 3, -3, 380)
   spare = each(-1, 0, 1)
-  art = Art.draw(width - shift.abs() - spare, height - spare, (x, y) => u8(1 + (x + 3 * y) % 15))
+  art = pattern(width - shift.abs() - spare, height - spare)
   (x, y) = each((-7, 300), (300, -7))
   expect first_difference([Sprite { art: art.kept_in_view(), x, y }], [shift]) is none
 }
@@ -95,12 +95,12 @@ type Shift = Int where -386 <= it <= 386
 type Nearby = Int where -700 <= it <= 700
 
 test "so does marked art of any width, at any shift" (across: Width, shift: Shift, x: Nearby) {
-  art = Art.draw(across, 1, (column, _) => u8(1 + column % 15)).kept_in_view()
+  art = pattern(across, 1).kept_in_view()
   expect first_difference([Sprite { art, x, y: -1 }], [shift]) is none
 }
 
 test "so does marked art at the limits of both" {
-  art = Art.draw(each(1, 2, 383, 384, 385), 1, (x, _) => u8(1 + x % 15)).kept_in_view()
+  art = pattern(each(1, 2, 383, 384, 385), 1).kept_in_view()
   shift = each(-384, -383, -1, 1, 383, 384)
   expect first_difference([Sprite { art, x: each(-400, 0, 400) }], [shift]) is none
 }
@@ -112,12 +112,12 @@ test "a huge shift can bring one copy back from far away" {
 }
 
 test "art that's larger than the screen is clipped on every side" {
-  art = Art.draw(420, 300, (x, y) => u8((x + 3 * y) % 16))
+  art = pattern(420, 300)
   expect first_difference([Sprite { art, x: -17, y: -33 }], [9]) is none
 }
 
 test "art is painted whole at every offset from a block of rows" {
-  art = Art.draw(2, each(1, 31, 32, 33), (x, y) => u8(1 + (x + y) % 15))
+  art = pattern(2, each(1, 31, 32, 33))
   sprites =
     List.filled_by(100, n => Sprite { art, x: n * 3, y: if n < 50 { n - 34 } else { n + 126 } })
   expect first_difference(sprites, [0]) is none

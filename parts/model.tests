@@ -96,3 +96,8 @@ pub fn half_marked_scene(seed: Int, count: Size) -> List<Sprite> {
 pub fn solid(width: Size, height: Size, shade: u8) -> Art {
   Art.draw(width, height, (_, _) => shade)
 }
+
+// Art that has no black, and looks different if it's moved by a pixel.
+pub fn pattern(width: Size, height: Size) -> Art {
+  Art.draw(width, height, (x, y) => u8(1 + (x + 4 * y) % 15))
+}

@@ -1,42 +1,14 @@
 // Marked sprites, as a caller sees them. The numbered cases are the owner's.
 
-import ../mirrorscope { Art, Frame, Picture, Sprite, UnknownDepth, Viewer }
+import ../mirrorscope { Art, Frame, Sprite, UnknownDepth, Viewer }
+import ../parts/model { pattern }
+import ./helpers { lit_pixels, shown, top_row, top_rows }
 
 fn marked(art: Art, x: Int, y: Int, depth: Int) -> Sprite {
   Sprite { art: art.kept_in_view(), x, y, depth }
 }
 
 fn unmarked(art: Art, x: Int, y: Int, depth: Int) -> Sprite { Sprite { art, x, y, depth } }
-
-fn shown(sprites: [Sprite], shifts: [Int] = [4, 0]) -> Frame {
-  var viewer = Viewer.new(shifts)
-  viewer.show(sprites)
-}
-
-fn top_row(seen: Picture, count: Int) -> Text {
-  seen.to_rows()[..count].map(shade => shade.hex(1)).join("")
-}
-
-fn top_rows(frame: Frame, count: Int) -> Text {
-  "{top_row(frame.left, count)} {top_row(frame.right, count)}"
-}
-
-// The x, y and shade of each pixel that isn't black, a column at a time.
-fn lit_pixels(seen: Picture) -> List<(Int, Int, u8)> {
-  var pixels = List<(Int, Int, u8)>()
-  for x in 0..384 {
-    for y, shade in seen.column(x) {
-      if shade != 0 { pixels.push((x, y, shade)) }
-    }
-  }
-
-  pixels
-}
-
-// Art that has no black, and looks different if it's moved by a pixel.
-fn pattern(width: Size, height: Size) -> Art {
-  Art.draw(width, height, (x, y) => u8(1 + (x + 4 * y) % 15))
-}
 
 test "case 1: a marked sprite slides in, where an unmarked one is cut off" {
   expect top_rows(shown([marked(Art.parse("123"), -2, 0, 1)]), 4) == "1230 1230"

@@ -91,7 +91,7 @@ fn Plain.expect_progress(self, eye: PlainEye, seen: Progress) {
 }
 
 // Most upsets are slight and make the next flash later, or few frames would stay lit for long.
-fn upset(edit rng: random.Rng, edit viewer: Viewer, edit plain: Plain) {
+fn upset_both(edit rng: random.Rng, edit viewer: Viewer, edit plain: Plain) {
   eye = Eye.all[rng.below(2)]
   edit mirror = plain.eyes[Int(eye)].mirror
   match rng.below(24) {
@@ -133,7 +133,7 @@ fn compare(seed: Int, frames: Int) -> List<Status> {
     plain.start()
     for turn in 0..rng.below(16) {
       if rng.below(3) == 0 {
-        upset(edit rng, edit viewer, edit plain)
+        upset_both(edit rng, edit viewer, edit plain)
       } else {
         duration = rng.below(if turn == 0 { 18_000 } else { [10, 20, 4000][rng.below(3)] })
         viewer.step(duration)

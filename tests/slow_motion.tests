@@ -2,36 +2,11 @@
 
 import sim
 import tasks
-import ../mirrorscope {
-  Art, Eye, Fault, Faults, Frame, Microseconds, Picture, Progress, Sprite, Status, Swing,
-  UnknownDepth, Viewer,
-}
+import ../mirrorscope { Art, Eye, Fault, Progress, Sprite, Status, Swing, UnknownDepth, Viewer }
 import ../parts/model { mixed_shifts, random_scene }
-
-// The scene of README.md's example.
-fn scene() -> List<Sprite> {
-  [
-    Sprite { art: Art.parse("fff"), x: 4, y: 0, depth: 0 },
-    Sprite { art: Art.parse("123456789ab"), x: 0, y: 0, depth: 1 },
-  ]
+import ./helpers {
+  Upset, lost_by, new_viewer, paused_at, scene, top_row, top_rows, upset, usual_frame, watch,
 }
-
-fn new_viewer() -> Viewer { Viewer.new([4, 0]) }
-
-fn usual_frame() -> Frame {
-  var viewer = new_viewer()
-  viewer.show(scene())
-}
-
-// A new viewer that's this far into a slow frame.
-fn paused_at(time: Microseconds) -> Viewer {
-  var viewer = new_viewer()
-  viewer.start(scene())
-  viewer.step(time)
-  viewer
-}
-
-fn top_row(seen: Picture) -> Text { seen.to_rows()[..11].map(shade => shade.hex(1)).join("") }
 
 fn is_dark(eye: Progress) -> Bool {
   eye.picture.is_black() and eye.last is none and eye.next is none
@@ -59,8 +34,8 @@ test "case 1: nothing flashes until the clock reaches column 0's time" {
 test "case 1: a pause shows the picture so far, the last column and the next" {
   var viewer = paused_at(12_838)
   pause = viewer.look()
-  expect top_row(pause.left.picture) == "12340000000"
-  expect top_row(pause.right.picture) == "12ff0000000"
+  expect top_row(pause.left.picture, 11) == "12340000000"
+  expect top_row(pause.right.picture, 11) == "12ff0000000"
   for (eye, top_light) in [(pause.left, 4), (pause.right, 15)] {
     expect eye.flashed == 4
     expect eye.last is some(last) and last.number == 3 and last.lights[0] == top_light
@@ -95,7 +70,7 @@ test "case 2: the mirrors can be followed outside the picture, and the clock sto
 
   frame = viewer.finish()
   expect frame.status == :lit and frame == usual_frame()
-  expect top_row(frame.left) == "123456fffab" and top_row(frame.right) == "12fff6789ab"
+  expect top_rows(frame, 11) == "123456fffab 12fff6789ab"
 }
 
 test "the mirrors swing in a dark frame, but there's nothing else to see" {
@@ -140,28 +115,12 @@ test "a slow frame keeps the sprites that it started with" {
   expect viewer.finish() == usual_frame()
 }
 
-fn lost(left: Fault? = none, right: Fault? = none) -> Status { :lost(Faults { left, right }) }
-
 // Checks that the frame is lost and dark now, and finishes that way.
 fn expect_lost(edit viewer: Viewer, status: Status) {
   pause = viewer.look()
   expect pause.status == status and is_dark(pause.left) and is_dark(pause.right)
   frame = viewer.finish()
   expect frame.status == status and frame.left.is_black() and frame.right.is_black()
-}
-
-// Shows some whole frames, and returns their statuses.
-fn watch(edit viewer: Viewer, frames: Int) -> Text {
-  var words = List<Text>()
-  for _ in 0..frames {
-    words.push(match viewer.show(scene()).status {
-      :lit => "lit"
-      :lost(_) => "lost"
-      :relocking => "relocking"
-    })
-  }
-
-  words.join(" ")
 }
 
 test "case 3: covering a sensor darkens both eyes at once, and uncovering it doesn't undo that" {
@@ -173,10 +132,12 @@ test "case 3: covering a sensor darkens both eyes at once, and uncovering it doe
 
   viewer.set_sensor_covered(:right, true)
   pause = viewer.look()
-  expect pause.status == lost(right: :no_signal) and is_dark(pause.left) and is_dark(pause.right)
+  expect pause.status == lost_by(:right, :no_signal)
+    and is_dark(pause.left)
+    and is_dark(pause.right)
 
   viewer.set_sensor_covered(:right, false)
-  expect_lost(edit viewer, lost(right: :no_signal))
+  expect_lost(edit viewer, lost_by(:right, :no_signal))
   expect watch(edit viewer, 3) == "relocking relocking lit"
 }
 
@@ -208,7 +169,7 @@ test "case 5: a microsecond more loses the frame" {
     each((15_000, -3, Fault.too_fast), (15_004, -1, Fault.too_fast), (5000, -501, Fault.off_beat))
   var viewer = paused_at(time)
   viewer.knock(:left, delay)
-  expect_lost(edit viewer, lost(left: fault))
+  expect_lost(edit viewer, lost_by(:left, fault))
 }
 
 test "case 6: a narrower swing moves the flashes that are left" {
@@ -226,7 +187,7 @@ test "case 6: before the middle, the same change is too fast" {
   expect viewer.look().left.next?.number == 99
   viewer.set_swing(:left, Swing { reach: 250 })
   expect viewer.flash_times(:left) is some(times) and times[99] == 13_794
-  expect_lost(edit viewer, lost(left: :too_fast))
+  expect_lost(edit viewer, lost_by(:left, :too_fast))
   expect watch(edit viewer, 3) == "relocking relocking lit"
 }
 
@@ -236,7 +197,7 @@ test "case 7: a frame can be lost after its last flash" {
   expect viewer.look().right.picture == usual_frame().right
 
   viewer.knock(:left, 2000)
-  expect_lost(edit viewer, lost(left: :off_beat))
+  expect_lost(edit viewer, lost_by(:left, :off_beat))
   expect watch(edit viewer, 4) == "lost relocking relocking lit"
 }
 
@@ -256,7 +217,7 @@ test "case 8: a relocking frame has no flash to miss, but a fault loses it" {
 
   viewer.set_sensor_covered(:right, true)
   viewer.set_sensor_covered(:right, false)
-  expect_lost(edit viewer, lost(right: :no_signal))
+  expect_lost(edit viewer, lost_by(:right, :no_signal))
   expect watch(edit viewer, 3) == "relocking relocking lit"
 }
 
@@ -266,7 +227,7 @@ test "a lost frame keeps its first faults and its count of flashes" {
   viewer.set_sensor_covered(each(Eye.all), true)
   viewer.step(5000)
   expect viewer.look().left.flashed == 192 and viewer.look().right.flashed == 192
-  expect_lost(edit viewer, lost(right: :off_pace))
+  expect_lost(edit viewer, lost_by(:right, :off_pace))
 }
 
 test "a column is built 8 microseconds after the flash that really came before it" {
@@ -311,21 +272,13 @@ test "a frame can't be stepped, looked at or finished unless it has been started
   expect panics(each(new_viewer(), viewer), each(Call.step, Call.look, Call.finish))
 }
 
-type SomeReach = Int where 215 <= it <= 405
-type SomePeriod = Int where 19_550 <= it <= 20_450
-type SomeDelay = Int where -700 <= it <= 700
-type Upset = swing(SomeReach, SomePeriod) | knock(SomeDelay) | cover(Bool)
-
-fn upset(edit viewer: Viewer, eye: Eye, change: Upset) {
-  match change {
-    :swing(reach, period) => viewer.set_swing(eye, Swing { reach, period })
-    :knock(delay) => viewer.knock(eye, delay)
-    :cover(is_covered) => viewer.set_sensor_covered(eye, is_covered)
-  }
-}
+type MildReach = Int where 215 <= it <= 405
+type MildPeriod = Int where 19_550 <= it <= 20_450
+type MildDelay = Int where -700 <= it <= 700
+type MildUpset = Upset<MildReach, MildPeriod, MildDelay>
 
 type SomeDuration = Int where 0 <= it <= 9000
-data Turn { before: (Eye, Upset)?, is_slow: Bool, steps: [SomeDuration; 4] }
+data Turn { before: (Eye, MildUpset)?, is_slow: Bool, steps: [SomeDuration; 4] }
 
 test "slow and whole frames mix freely" (seed: Int, turns: [Turn; 6]) {
   sprites = random_scene(seed, 8)
