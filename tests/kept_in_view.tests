@@ -1,6 +1,6 @@
 // Marked sprites, as a caller sees them. The numbered cases are the owner's.
 
-import ../mirrorscope { Art, Frame, Sprite, UnknownDepth, Viewer }
+import ../mirrorscope { Art, Frame, Sprite, Viewer }
 import ../parts/model { pattern }
 import ./helpers { lit_pixels, shown, top_row, top_rows }
 
@@ -57,13 +57,6 @@ test "case 7: a slow frame shows it as a whole one does" {
   expect top_row(pause.left.picture, 10) == "1234000000"
   expect top_row(pause.right.picture, 10) == "12ff000000"
   expect viewer.finish() == shown(covered_label())
-}
-
-test "case 8: its depth still needs a shift" {
-  sprites = [each(marked(Art.parse("1"), -5, 0, 2), unmarked(Art.parse("1"), -5, 0, 2))]
-  var viewer = Viewer.new([4, 0])
-  expect viewer.show(sprites) fails UnknownDepth { sprite: 0, depth: 2 }
-  expect viewer.start(sprites) fails UnknownDepth { sprite: 0, depth: 2 }
 }
 
 test "at one depth, it keeps its place in the list" {

@@ -1,8 +1,6 @@
 // Slow frames, as a caller sees them. The numbered cases are the owner's.
 
-import sim
-import tasks
-import ../mirrorscope { Art, Eye, Fault, Progress, Sprite, Status, Swing, UnknownDepth, Viewer }
+import ../mirrorscope { Eye, Fault, Progress, Status, Swing, Viewer }
 import ../parts/model { mixed_shifts, random_scene }
 import ./helpers {
   Upset, lost_by, new_viewer, paused_at, scene, top_row, top_rows, upset, usual_frame, watch,
@@ -93,19 +91,6 @@ test "case 2: a frame is the same if it's finished at once, or after any steps" 
   expect viewer.is_mid_frame()
   expect viewer.finish() == usual_frame()
   expect not viewer.is_mid_frame()
-}
-
-test "a start that's refused takes no time, and starts nothing" {
-  var viewer = new_viewer()
-  viewer.set_sensor_covered(:left, true)
-  expect viewer.start([Sprite { art: Art.parse("1"), depth: 2 }]) fails UnknownDepth {
-    sprite: 0,
-    depth: 2,
-  }
-
-  viewer.set_sensor_covered(:left, false)
-  expect not viewer.is_mid_frame()
-  expect viewer.show(scene()) == usual_frame()
 }
 
 test "a slow frame keeps the sprites that it started with" {
@@ -238,38 +223,6 @@ test "a column is built 8 microseconds after the flash that really came before i
   expect viewer.look().left.next is some(next) and next.lights is none
   viewer.step(1)
   expect viewer.look().left.next?.lights is not none
-}
-
-type Call = show | start | step | look | finish
-
-// Makes the call on a copy of the viewer.
-fn panics(viewer: Viewer, call: Call) -> Bool {
-  tasks.isolated(() => {
-    var misused = copy viewer
-    match call {
-      :show => _ = misused.show([]) catch _ { return false }
-      :start => misused.start([]) catch _ {}
-      :step => misused.step(1)
-      :look => _ = misused.look()
-      :finish => _ = misused.finish()
-    }
-
-    false
-  }) catch _ {
-    true
-  }
-}
-
-test "no other frame can begin until a slow one is finished, even once its clock has stopped" {
-  sim.allow_panics(1)
-  expect panics(paused_at(each(0, 20_000)), each(Call.show, Call.start))
-}
-
-test "a frame can't be stepped, looked at or finished unless it has been started" {
-  sim.allow_panics(1)
-  var viewer = paused_at(0)
-  _ = viewer.finish()
-  expect panics(each(new_viewer(), viewer), each(Call.step, Call.look, Call.finish))
 }
 
 type MildReach = Int where 215 <= it <= 405

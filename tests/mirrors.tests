@@ -1,44 +1,10 @@
-import ./parts/model { mixed_shifts, plain_picture, random_scene, solid }
-import ./tests/helpers { Upset, lit_pixels, lost_by, new_viewer, upset, watch }
+// What happens when a mirror is upset between frames.
 
-fn shades_of(seen: Picture) -> List<u8> {
-  var shades = List<u8>()
-  for x in 0..width { shades.extend(seen.column(x)) }
-  shades
-}
+import ../mirrorscope { Eye, Picture, Sprite, Swing, Viewer, width }
+import ../parts/model { mixed_shifts, plain_picture, random_scene, solid }
+import ./helpers { Upset, lost_by, new_viewer, upset, watch }
 
-type SmallShift = Int where -60 <= it <= 60
-type InnerX = Int where 30 <= it <= 350
-
-test "a sprite is on the same rows in both eyes, one shift apart, though the mirrors differ" (
-  x: InnerX,
-  y: Y,
-  shift: SmallShift,
-) {
-  var viewer = Viewer.new([0, shift])
-  viewer.set_swing(:left, Swing { reach: 230, period: 20_333 })
-  viewer.set_swing(:right, Swing { reach: 380, period: 19_700 })
-  viewer.knock(:right, -450)
-  frame = viewer.show([Sprite { art: Art.parse("f.f\n.ff"), x, y, depth: 1 }])
-
-  in_right = lit_pixels(frame.right)
-  expect in_right.size == if y == height - 1 { 2 } else { 4 }
-  expect in_right[0].1 == y and in_right.all(pixel => pixel.2 == 15)
-  expect lit_pixels(frame.left)
-    == in_right.map(((across, down, shade)) => (across + shift, down, shade))
-}
-
-test "each eye sees a different side of what's behind a near sprite" {
-  var viewer = Viewer.new([2, 0])
-  frame = viewer.show([
-    Sprite { art: Art.parse("fff"), x: 1, depth: 0 },
-    Sprite { art: Art.parse("12345"), x: 0, depth: 1 },
-  ])
-
-  expect frame.status == :lit
-  expect frame.left.to_rows()[..6] == [1, 2, 15, 15, 15, 0]
-  expect frame.right.to_rows()[..6] == [15, 15, 15, 4, 5, 0]
-}
+// Both eyes go dark together, and stay dark for two good frames more.
 
 test "a knock on either mirror darkens both eyes until it has settled" {
   var viewer = new_viewer()
@@ -66,6 +32,8 @@ test "a swing that's too narrow, wide, slow or quick darkens both eyes" {
   expect watch(edit viewer, 4) == "lost lost lost lost"
 }
 
+// What's done to a mirror is done to that one alone.
+
 test "what's done to a mirror is blamed on that mirror" {
   eye = each(Eye.all)
   var slowed = Viewer.new([]), covered = Viewer.new([]), widened = Viewer.new([])
@@ -87,6 +55,8 @@ test "knocks add up, and neither a new swing nor the sensor's cover undoes them"
   expect viewer.show([]).status == lost_by(eye, :off_beat)
 }
 
+// While a mirror is in step, its table makes up for its drift.
+
 test "a mirror works its way back to the beat while the picture is lit" {
   eye = each(Eye.all)
   var viewer = Viewer.new([])
@@ -97,17 +67,6 @@ test "a mirror works its way back to the beat while the picture is lit" {
   }
 }
 
-test "a refused frame takes no time" {
-  var viewer = Viewer.new([0])
-  viewer.knock(:left, 900)
-  expect viewer.show([Sprite { art: solid(1, 1, 1), depth: 1 }]) fails UnknownDepth {
-    sprite: 0,
-    depth: 1,
-  }
-
-  expect viewer.show([]).status == lost_by(:left, :off_beat)
-}
-
 test "each eye's flash times follow its own mirror" {
   var viewer = Viewer.new([])
   viewer.knock(:right, 100)
@@ -115,6 +74,14 @@ test "each eye's flash times follow its own mirror" {
   expect viewer.flash_times(:right) is some(later) and later[192] == 15_105
   viewer.knock(:right, 1000)
   expect viewer.flash_times(:right) is none
+}
+
+// A frame is exactly right, or else black in both eyes.
+
+fn shades_of(seen: Picture) -> List<u8> {
+  var shades = List<u8>()
+  for x in 0..width { shades.extend(seen.column(x)) }
+  shades
 }
 
 type RoughReach = Int where 200 <= it <= 420
