@@ -29,7 +29,7 @@ test "compressed pixels read back the same" (first: u8, rest: List<u8>) {
   expect expand(compress(pixels)) == pixels
 }
 
-test "they do as the codes widen, and after the table has filled" {
+test "compressed pixels read back as the codes widen, and after the table has filled" {
   var rng = random.new(1)
   noise = List.filled_by(20_000, _ => u8(rng.below(256)))
   for size in 250..265 { expect expand(compress(noise[..size]))[..] == noise[..size] }

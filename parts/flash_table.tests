@@ -49,7 +49,11 @@ type GoodReach = Int where 225 <= it <= 385
 type GoodPeriod = Int where 19_600 <= it <= 20_400
 type GoodLag = Int where -500 <= it <= 500
 
-test "the same holds between those limits" (reach: GoodReach, period: GoodPeriod, lag: GoodLag) {
+test "within the limits of step, each flash hits its column and leaves time to build" (
+  reach: GoodReach,
+  period: GoodPeriod,
+  lag: GoodLag,
+) {
   expect check_table(Mirror { swing: Swing { reach, period }, lag })
 }
 

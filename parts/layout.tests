@@ -76,12 +76,16 @@ test "generated scenes with marks match the plain version" (seed: Int, count: u8
   expect first_difference(half_marked_scene(seed, count % 40), mixed_shifts) is none
 }
 
-test "so does a marked sprite with any position and shift" (x: Int, y: Int, shift: Int) {
+test "a marked sprite with any position and shift matches the plain version" (
+  x: Int,
+  y: Int,
+  shift: Int,
+) {
   art = Art.parse("12\n34").kept_in_view()
   expect first_difference([Sprite { art, x, y }], [shift]) is none
 }
 
-test "so does marked art that only just fits, or only just doesn't" {
+test "marked art that only just fits, or only just doesn't, matches the plain version" {
   shift = each(0, 3, -3, 380)
   spare = each(-1, 0, 1)
   art = pattern(width - shift.abs() - spare, height - spare)
@@ -94,12 +98,16 @@ type Width = Int where 0 <= it <= 386
 type Shift = Int where -386 <= it <= 386
 type Nearby = Int where -700 <= it <= 700
 
-test "so does marked art of any width, at any shift" (across: Width, shift: Shift, x: Nearby) {
+test "marked art of any width, at any shift, matches the plain version" (
+  across: Width,
+  shift: Shift,
+  x: Nearby,
+) {
   art = pattern(across, 1).kept_in_view()
   expect first_difference([Sprite { art, x, y: -1 }], [shift]) is none
 }
 
-test "so does marked art at the limits of both" {
+test "marked art at the limits of width and shift matches the plain version" {
   art = pattern(each(1, 2, 383, 384, 385), 1).kept_in_view()
   shift = each(-384, -383, -1, 1, 383, 384)
   expect first_difference([Sprite { art, x: each(-400, 0, 400) }], [shift]) is none

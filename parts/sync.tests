@@ -4,7 +4,7 @@ fn fault_of(reach: Int = 300, period: Int = 20_000, lag: Int = 0) -> Fault? {
   fault_in(Mirror { swing: Swing { reach, period }, lag }.sense())
 }
 
-test "each limit is where it's said to be" {
+test "each fault begins at the limit that README.md gives" {
   expect fault_of(reach: each(225, 394)) is none
   expect fault_of(reach: 224) == :no_signal and fault_of(reach: 395) == :too_fast
   expect fault_of(lag: each(-500, 500)) is none

@@ -1,7 +1,7 @@
 // What the tests in this folder share. It uses the package only as a caller can.
 
 import ../mirrorscope {
-  Art, Eye, Fault, Faults, Frame, Microseconds, Picture, Sprite, Status, Swing, Viewer,
+  Art, Eye, Fault, Faults, Frame, Microseconds, Picture, Progress, Sprite, Status, Swing, Viewer,
 }
 
 // The scene of README.md's examples, and a viewer that has its shifts.
@@ -53,6 +53,11 @@ pub fn lost_by(eye: Eye, fault: Fault) -> Status {
     :left => :lost(Faults { left: fault, right: none })
     :right => :lost(Faults { left: none, right: fault })
   }
+}
+
+// At a pause, the eye has a black picture and no columns.
+pub fn is_dark(eye: Progress) -> Bool {
+  eye.picture.is_black() and eye.last is none and eye.next is none
 }
 
 // The first `count` shades of a picture's top row, as hex digits.

@@ -168,7 +168,7 @@ test "whatever is done at the pauses, slow frames match the plain version" (seed
   _ = compare(seed, 5)
 }
 
-test "so does a long run, which has frames of every kind" {
+test "a long run of slow frames matches the plain version, and has frames of every kind" {
   endings = compare(1, 200)
   expect endings.count(status => status is :lit) >= 50 and endings.has(:relocking)
   for fault in Fault.all {
