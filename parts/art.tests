@@ -5,6 +5,11 @@ test "a hex digit is a shade, and a dot is clear" {
   expect [art.get(0, 1), art.get(1, 1), art.get(2, 1)] == [some(9), some(10), none]
 }
 
+test "a line of art can end in CR LF" {
+  art = Art.parse("12\r\n34\r\n")
+  expect art.width == 2 and art.height == 2 and art.get(1, 1) == 4
+}
+
 test "empty text is art with no pixels" {
   art = Art.parse("")
   expect art.width == 0 and art.height == 0 and art.get(0, 0) is none
@@ -23,6 +28,20 @@ expect Art.parse("11\n11\n111") fails :uneven_row(2)
 expect Art.parse("111\n11g") fails :bad_pixel(2, 1)
 expect Art.parse("1é") fails :bad_pixel(1, 0)
 expect "{ArtError.bad_pixel(2, 1)}" == "the pixel at (2, 1) isn't a hex digit or a dot"
+
+// The message that a text is refused with, if it is.
+fn refusal_of(text: Str) -> Text? {
+  _ = Art.parse(text) catch e { return "{e}" }
+  none
+}
+
+test "an empty line between rows is refused as a row of the wrong width" {
+  expect refusal_of("12\n\n34") == "row 1 of the art isn't as wide as row 0"
+}
+
+test "a row that has a bad pixel and the wrong width is refused for the pixel" {
+  expect refusal_of("11\n1g1") == "the pixel at (1, 1) isn't a hex digit or a dot"
+}
 
 test "any text is read or refused" (text: Text) {
   art = Art.parse(text) catch _ { return }

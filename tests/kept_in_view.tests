@@ -128,6 +128,7 @@ test "marked art that's wider than the picture only slides up or down" {
 
 test "marked art that's higher than the picture only slides sideways" {
   _ = expect_slide(pattern(2, 225), 0, (-5, -1), (0, -1))
+  _ = expect_slide(pattern(381, 225), 4, (1000, -1), (2, -1))
 }
 
 test "marked art only slides up or down if its shift is 384 either way" {
@@ -148,6 +149,11 @@ fn covered_label() -> List<Sprite> {
 
 test "a marked sprite slides behind a nearer one, and pushes nothing aside" {
   expect top_rows(shown(covered_label()), 10) == "123456ff90 12ff567890"
+}
+
+test "marked sprites that slide to the same corner cover each other by depth" {
+  frame = shown([marked(Art.parse("123"), -50, 0, 0), marked(Art.parse("abcdef"), -9, -9, 1)])
+  expect top_rows(frame, 8) == "abcd1230 123def00"
 }
 
 test "at one depth, a marked sprite keeps its place in the list" {

@@ -1,8 +1,8 @@
 // What happens when a mirror is upset between frames.
 
-import ../mirrorscope { Eye, Picture, Sprite, Swing, Viewer, width }
+import ../mirrorscope { Eye, Fault, Picture, Sprite, Swing, Viewer, width }
 import ../parts/model { mixed_shifts, plain_picture, random_scene, solid }
-import ./helpers { Upset, lost_by, new_viewer, upset, watch }
+import ./helpers { Upset, lost_by, new_viewer, scene, upset, watch }
 
 // Both eyes go dark together, and stay dark for two good frames more.
 
@@ -43,6 +43,22 @@ test "what's done to a mirror is blamed on that mirror" {
   expect slowed.show([]).status == lost_by(eye, :off_pace)
   expect covered.show([]).status == lost_by(eye, :no_signal)
   expect widened.show([]).status == lost_by(eye, :too_fast)
+}
+
+test "a mirror with several faults is blamed for the first in README.md's table" {
+  var viewer = new_viewer()
+  viewer.set_sensor_covered(:left, true)
+  viewer.set_swing(:left, Swing { reach: 500, period: 21_000 })
+  viewer.knock(:left, 4000)
+  expect viewer.show(scene()).status == lost_by(:left, :no_signal)
+
+  viewer.set_sensor_covered(:left, false)
+  expect viewer.show(scene()).status == lost_by(:left, :off_pace)
+
+  viewer.set_swing(:left, Swing { reach: 500, period: 20_000 })
+  for fault in [Fault.off_beat, Fault.off_beat, Fault.too_fast] {
+    expect viewer.show(scene()).status == lost_by(:left, fault)
+  }
 }
 
 test "knocks add up, and neither a new swing nor the sensor's cover undoes them" {

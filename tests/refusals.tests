@@ -15,6 +15,14 @@ test "a sprite's depth needs a shift, whether or not it's marked" {
   expect viewer.start(sprites) fails UnknownDepth { sprite: 0, depth: 2 }
 }
 
+test "a start that's refused names the first sprite whose depth has no shift" {
+  var viewer = new_viewer(), message = ""
+  sprites = [0, 5, -1].map(depth => Sprite { art: solid(1, 1, 1), depth })
+  viewer.start(sprites) catch e { message = "{e}" }
+  expect message == "sprite 1 is at depth 5, which has no shift"
+  expect not viewer.is_mid_frame()
+}
+
 test "a refused frame takes no time" {
   var viewer = Viewer.new([0])
   viewer.knock(:left, 900)

@@ -1,7 +1,7 @@
 // What happens when a mirror is upset at a pause in a slow frame.
 
 import ../mirrorscope { Eye, Fault, Status, Swing, Viewer }
-import ./helpers { is_dark, lost_by, new_viewer, paused_at, scene, usual_frame, watch }
+import ./helpers { is_dark, lost_by, new_viewer, paused_at, scene, top_row, usual_frame, watch }
 
 // Checks that the frame is lost and dark now, and finishes that way.
 fn expect_lost(edit viewer: Viewer, status: Status) {
@@ -36,6 +36,17 @@ test "a mirror can be knocked early at a pause, while its next flash can still b
   expect viewer.finish() == usual_frame()
 }
 
+test "a knock of whole frames at a pause changes nothing" {
+  var viewer = paused_at(15_000)
+  before = viewer.look()
+  viewer.knock(:left, 20_000)
+  viewer.knock(:right, -40_000)
+  expect viewer.look() == before and viewer.look().left.next?.due == 15_005
+
+  frame = viewer.finish()
+  expect frame.status == :lit and frame == usual_frame()
+}
+
 test "a narrower swing at a pause moves the flashes that are left" {
   var viewer = paused_at(16_000)
   viewer.set_swing(:left, Swing { reach: 250 })
@@ -44,6 +55,19 @@ test "a narrower swing at a pause moves the flashes that are left" {
   viewer.step(1776)
   expect viewer.look().left.next is some(last) and last.number == 383 and last.due == 17_777
   expect viewer.finish() == usual_frame()
+}
+
+test "a mirror moves on at the finish by the period that it was given at a pause" {
+  var viewer = paused_at(19_000)
+  viewer.set_swing(:left, Swing { reach: 300, period: 20_400 })
+  frame = viewer.finish()
+  expect frame.status == :lit and frame == usual_frame()
+
+  viewer.set_swing(:left, Swing { reach: 300, period: 20_000 })
+  viewer.start(scene())
+  pause = viewer.look()
+  expect pause.left.next is some(left) and left.number == 0 and left.due == 12_997
+  expect pause.right.next is some(right) and right.number == 0 and right.due == 12_797
 }
 
 test "a column is built 8 microseconds after the flash that really came before it" {
@@ -130,4 +154,18 @@ test "a lost frame keeps its first faults and its count of flashes" {
   viewer.step(5000)
   expect viewer.look().left.flashed == 192 and viewer.look().right.flashed == 192
   expect_lost(edit viewer, lost_by(:right, :off_pace))
+}
+
+test "losing a frame leaves a copy of the viewer, and a look that was kept, as they were" {
+  var viewer = paused_at(12_838)
+  kept = viewer.look()
+  var copied = copy viewer
+  viewer.knock(:right, 2000)
+  expect_lost(edit viewer, lost_by(:right, :off_beat))
+
+  frame = copied.finish()
+  expect frame.status == :lit and frame == usual_frame()
+  expect kept.status == :lit
+  expect top_row(kept.left.picture, 11) == "12340000000"
+  expect top_row(kept.right.picture, 11) == "12ff0000000"
 }
