@@ -31,12 +31,12 @@ test "each eye's picture and its two columns read back from the diagram" {
   expect pause.left.next?.lights is not none and pause.right.next?.lights is none
 }
 
-test "the beam meets the track where the mirror points, and marks a column that's in the picture" {
-  (time, spot, marks) = each((0, 393, 0), (10_000, 19, 0), (15_005, 206, 2))
+test "the beam meets the track where the mirror points, and picks out a column that's in the picture" {
+  (time, spot, pointers) = each((0, 393, 0), (10_000, 19, 0), (15_005, 206, 2))
   pixels = draw(pause_at(time), "")
   expect pixels[track_top * diagram_width + spot] == beam
 
   above_picture = pixels[(picture_top - 5) * diagram_width + 14..][..width]
-  expect above_picture.count(color => color == beam) == marks
-  expect marks == 0 or above_picture[192] == beam
+  expect above_picture.count(color => color == beam) == pointers
+  expect pointers == 0 or above_picture[192] == beam
 }

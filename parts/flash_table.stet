@@ -4,7 +4,7 @@ import math { pi }
 import ./mirror { Mirror }
 import ./screen { width }
 import ./sync { fault_in }
-import ./timing { Reading, frame_period, mark }
+import ./timing { Reading, frame_period, gate }
 
 // The time of each column's flash, from left to right.
 pub type FlashTable = [i32; width]
@@ -21,7 +21,7 @@ pub fn flash_table(reading: Reading) -> FlashTable {
   times
 }
 
-// The table for a mirror that has no lag, and spends `time_outside` beyond each mark.
+// The table for a mirror that has no lag, and spends `time_outside` beyond each gate.
 //
 // The mirror moves as a sine, so evenly spaced flashes would stretch the middle of the picture and
 // squeeze its sides. This inverts the sine that the reading describes, so that each flash comes as
@@ -31,7 +31,7 @@ fn times_on_beat(half_period: Int, time_outside: Int) -> FlashTable {
 
   time_per_radian = F64(half_period) / pi
   overshoot = F64(time_outside) / 2.0
-  reach = F64(mark) / (overshoot / time_per_radian).cos()
+  reach = F64(gate) / (overshoot / time_per_radian).cos()
 
   // Three quarters of a swing after its turn, the mirror is in the middle and moving right.
   middle = 1.5 * F64(half_period)

@@ -207,7 +207,7 @@ inline fn place_copy(art: Art, edge: i128, skipped: Int) -> (Int, Span) {
 fn crossing_sets<C: Cells>(placed: [Placed<C>]) -> ColumnSets {
   claim is_index_of(result, placed)
 
-  // Only a span's ends are marked here, and `fill_spans` sets the bits between them.
+  // Only the bits at a span's ends are flipped here, and `fill_spans` sets those between them.
   var crossing = ColumnSets.empty(placed.size)
   for at, sprite in placed {
     invariant every eye: Eye {
@@ -218,8 +218,8 @@ fn crossing_sets<C: Cells>(placed: [Placed<C>]) -> ColumnSets {
       }
     }
 
-    mark_ends(edit crossing, :left, sprite.spans[0], at)
-    mark_ends(edit crossing, :right, sprite.spans[1], at)
+    flip_ends(edit crossing, :left, sprite.spans[0], at)
+    flip_ends(edit crossing, :right, sprite.spans[1], at)
   }
 
   crossing.fill_spans()
@@ -234,7 +234,7 @@ fn crossing_sets<C: Cells>(placed: [Placed<C>]) -> ColumnSets {
   crossing
 }
 
-inline fn mark_ends(edit crossing: ColumnSets, eye: Eye, span: Span, at: Size) {
+inline fn flip_ends(edit crossing: ColumnSets, eye: Eye, span: Span, at: Size) {
   proved require at < 64 * crossing.words
 
   crossing.flip(eye, span.first, at)

@@ -2,7 +2,7 @@
 
 import math { tau }
 import ./screen { X, width }
-import ./timing { Reading, frame_period, mark }
+import ./timing { Reading, frame_period, gate }
 
 // How a mirror swings. `reach` is the columns from the middle to where it turns, and `period` is
 // the microseconds that it takes to go there and back on both sides.
@@ -17,12 +17,12 @@ pub type Lag = Int where -frame_period / 2 <= it < frame_period / 2
 
 pub data Mirror { swing: Swing = Swing {}, lag: Lag = 0, is_sensor_covered: Bool = false }
 
-// Returns what the sensor reports in this frame, which is nothing if the mirror misses the marks.
+// Returns what the sensor reports in this frame, which is nothing if the mirror misses the gates.
 pub fn Mirror.sense(self) -> Reading? {
-  if @is_sensor_covered or @swing.reach <= mark { return none }
+  if @is_sensor_covered or @swing.reach <= gate { return none }
 
-  // The time from a mark to the turn beyond it, which is under a quarter of the period.
-  turns = (F64(mark) / F64(@swing.reach)).acos() / tau
+  // The time from a gate to the turn beyond it, which is under a quarter of the period.
+  turns = (F64(gate) / F64(@swing.reach)).acos() / tau
   overshoot = (turns * F64(@swing.period)).round().to_int(0, @swing.period)
     else panic("an arc cosine is less than a turn")
   Reading {

@@ -1,10 +1,10 @@
-// With a reach of twice the mark, the marks are a sixth of a period from the turns.
-test "the sensor reports when the mirror passes the marks" {
+// A mirror that swings twice as far as the gates passes them a sixth of a period from its turns.
+test "the sensor reports when the mirror passes the gates" {
   mirror = Mirror { swing: Swing { reach: 448, period: 18_000 }, lag: 100 }
   expect mirror.sense() == Reading { out: -2900, back: 3100, across: 6100 }
 }
 
-test "the sensor is silent if it's covered, or the mirror doesn't get past the marks" {
+test "the sensor is silent if it's covered, or the mirror doesn't get past the gates" {
   expect Mirror { is_sensor_covered: true }.sense() is none
   expect Mirror { swing: Swing { reach: each(0, 100, 224) } }.sense() is none
   expect Mirror { swing: Swing { reach: 225 } }.sense() is not none

@@ -4,7 +4,7 @@ import ./timing { Reading, frame_period, max_lag, max_period_error, min_crossing
 
 // Why a mirror is out of step. If several apply, it's the first of these.
 pub type Fault =
-  // The sensor is covered, or the mirror doesn't swing as far as its marks.
+  // The sensor is covered, or the mirror doesn't swing as far as its gates.
   | no_signal
   // The mirror's period is too far from the frame's.
   | off_pace
