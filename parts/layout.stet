@@ -174,25 +174,28 @@ inline fn corner(sprite: Sprite, shift: Int) -> (Int, Int) {
   claim result.0 == corner_seen(sprite, shift).0 and result.1 == corner_seen(sprite, shift).1
 
   if not sprite.art.is_kept_in_view { return (sprite.x, sprite.y) }
-  (
-    slide_in(sprite.x, sprite.art.width, shift, width),
-    slide_in(sprite.y, sprite.art.height, 0, height),
-  )
+  (slid_x(sprite.x, sprite.art.width, shift), slid_y(sprite.y, sprite.art.height))
 }
 
-// Returns the position nearest to `start` that has the most of both copies within 0..limit. If they
-// can't both be whole, and the art is too large or the eyes can't share any of it, it stays put.
-fn slide_in(start: Int, size: Size, shift: Int, limit: Size) -> Int {
-  spare = limit - size
-  has_room = -spare <= shift <= spare
-  can_be_shared = spare >= 0 and -limit < shift < limit
-  if not (has_room or can_be_shared) { return start }
+// Returns the position nearest to x that has the most of both copies in the picture. It's x itself
+// if the art is wider than the picture, or the copies are too far apart to share a column.
+fn slid_x(x: Int, art_width: Size, shift: Int) -> Int {
+  // Art with no width fits at a shift of 384 or -384 too. Nobody can see that it slides, but
+  // slide_rules.stet has all art slide that has room.
+  widest_shift = if art_width == 0 { width } else { width - 1 }
+  if art_width > width or not (-widest_shift <= shift <= widest_shift) { return x }
 
-  // The positions at which the first copy begins at 0, and the last ends at the limit. Between them
-  // both are whole, or else one gains just what the other loses.
-  at_zero = max(shift >> 1, (shift >> 1) - shift)
-  at_limit = at_zero + spare - shift.abs()
-  start.clamp(min(at_zero, at_limit), max(at_zero, at_limit))
+  // The positions at which the first copy touches the left side, and the last touches the right.
+  // Between them both are whole, or else one gains just what the other loses.
+  (left, right) = (eye_offset(shift, :left), eye_offset(shift, :right))
+  at_left_side = -min(left, right)
+  at_right_side = width - art_width - max(left, right)
+  x.clamp(min(at_left_side, at_right_side), max(at_left_side, at_right_side))
+}
+
+// Returns the position nearest to y that has all the art's rows in the picture, or y if none does.
+fn slid_y(y: Int, art_height: Size) -> Int {
+  if art_height > height { y } else { y.clamp(0, height - art_height) }
 }
 
 // Returns one eye's origin and span, for art whose first `skipped` rows are above the picture.
@@ -313,16 +316,21 @@ pub spec fn Layout.shade_at(self, eye: Eye, x: Int, y: Int) -> u8 {
   topmost(@placed, @placed.size, eye, x, y)
 }
 
-// The column where an eye sees a sprite's left edge. A positive shift moves the left eye's copy to
-// the right, which makes the eyes cross, as they do for something near. It's an i128 so that no
-// position or shift can overflow.
+// The column where an eye sees a sprite's left edge. It's an i128 so that no position or shift can
+// overflow.
 fn left_edge(x: Int, shift: Int, eye: Eye) -> i128 {
   claim result == edge_seen(x, shift, eye)
 
+  i128(x) + eye_offset(shift, eye)
+}
+
+// How far right of a sprite's x an eye sees it. A positive shift moves the left eye's copy to the
+// right, which makes the eyes cross, as they do for something near.
+fn eye_offset(shift: Int, eye: Eye) -> Int {
   half = shift >> 1
   match eye {
-    :left => i128(x) - half + shift
-    :right => i128(x) - half
+    :left => shift - half
+    :right => -half
   }
 }
 
@@ -334,7 +342,7 @@ pub proof fn copies_are_one_shift_apart(x: Int, shift: Int) {
 }
 
 // Returns the part of start..start + size that's within 0..limit, or none if that's empty.
-fn visible_span(start: i128, size: Size, limit: Size) -> (Size, Size)? {
+inline fn visible_span(start: i128, size: Size, limit: Size) -> (Size, Size)? {
   // What's left after this fits in an Int, whose arithmetic is quicker.
   if not (-size < start < limit) { return none }
   first = max(Int(start), 0)
