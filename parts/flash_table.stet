@@ -9,8 +9,13 @@ import ./timing { Reading, frame_period, gate }
 // The time of each column's flash, from left to right.
 pub type FlashTable = [i32; width]
 
+// Returns the table for a sensor's reading, or none if its mirror is out of step.
+pub fn table_for(reading: Reading?) -> FlashTable? {
+  if fault_in(reading) is none { flash_table(try reading) } else { none }
+}
+
 // The lag is added last, in whole microseconds, so that it can't change how a time is rounded.
-pub fn flash_table(reading: Reading) -> FlashTable {
+fn flash_table(reading: Reading) -> FlashTable {
   proved require fault_in(reading) is none
   claim every x in 0..width {
     result[x] == times_on_beat(reading.half_period(), reading.back - reading.out)[x] + reading.lag()

@@ -1,18 +1,13 @@
 import ./mirror { Mirror, Swing }
 import ./timing { build_time, max_lag, max_period_error }
 
-fn table_for(mirror: Mirror) -> FlashTable? {
-  reading = try mirror.sense()
-  if fault_in(reading) is none { flash_table(reading) } else { none }
-}
-
 // Every sensor has reported by this time, so neither eye need flash before both are known to be in
 // step.
 const decision_time = 10_800
 
 // Returns false if the mirror is out of step, and so has no table.
 fn check_table(mirror: Mirror) -> Bool {
-  times = table_for(mirror) else return false
+  times = table_for(mirror.sense()) else return false
   expect mirror.sense() is some(reading) and reading.across <= decision_time
 
   var previous = decision_time
@@ -26,7 +21,7 @@ fn check_table(mirror: Mirror) -> Bool {
 }
 
 test "flashes are closest together in the middle, where the mirror is fastest" {
-  times = table_for(Mirror {}) else panic("it's in step")
+  times = table_for(Mirror {}.sense()) else panic("it's in step")
 
   // The sensor counts whole microseconds, which makes the reach of 300 read as 300.04.
   expect [times[0], times[191], times[192], times[383]] == [12_797, 14_995, 15_005, 17_203]
@@ -58,7 +53,7 @@ test "within the limits of step, each flash hits its column and leaves time to b
 }
 
 test "a table that isn't corrected misses most columns once the mirror drifts" {
-  stale = table_for(Mirror {}) else panic("it's in step")
+  stale = table_for(Mirror {}.sense()) else panic("it's in step")
   drifted = each(
     Mirror { swing: Swing { reach: 310 } },
     Mirror { swing: Swing { period: 20_020 } },

@@ -1,7 +1,7 @@
 // A frame that has a clock of its own, and can be stopped at any microsecond.
 
 import ./cells { Shared }
-import ./flash_table { FlashTable, all_land, flash_table }
+import ./flash_table { FlashTable, all_land, table_for }
 import ./layout { Layout }
 import ./mirror { Mirror }
 import ./pause { LastColumn, NextColumn, Pause, Progress }
@@ -123,7 +123,7 @@ pub fn SlowFrame.finish(
 fn Sweep.follow(edit self, reading: Reading?) {
   proved require fault_in(reading) is none
 
-  @times = flash_table(reading else panic("a mirror in step has a reading"))
+  @times = table_for(reading)
 }
 
 fn Sweep.next_due(self) -> i32? {

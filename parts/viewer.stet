@@ -1,7 +1,7 @@
 // Puts the mirrors, the controller and the eyes together, and runs them a frame at a time.
 
 import ./cells { Borrowed, Shared }
-import ./flash_table as tables { FlashTable, all_land, flash_table }
+import ./flash_table as tables { FlashTable, all_land, table_for }
 import ./layout { Layout, Sprite, UnknownDepth }
 import ./mirror { Mirror, Swing }
 import ./pause { Pause, Progress }
@@ -155,7 +155,7 @@ fn sweep(
   proved require fault_in(reading) is none
   proved require seen.is_black()
   claim scanner.differs_only_in_columns(old scanner)
-  claim if reading is some(read) and all_land(flash_table(read), actual) {
+  claim if table_for(reading) is some(table) and all_land(table, actual) {
     every x in 0..width {
       every y in 0..height { seen.shade_at(x, y) == scene.shade_at(scanner.eye, x, y) }
     }
@@ -169,7 +169,7 @@ fn sweep(
   claim before Picture.expose(_, x, _) { last Mirror.column_at returned landed and landed == x }
 
   spec eye = scanner.eye
-  times = flash_table(reading else panic("a mirror in step has a reading"))
+  times = table_for(reading) else panic("a mirror in step has a table")
   scanner.sweep(scene, times, (flashed, time, lights) => {
     invariant if all_land(times, actual) {
       every x in 0..width {
@@ -335,10 +335,7 @@ fn Viewer.upset(edit self, eye: Eye, changed: Mirror) {
 
 // Returns when each column would flash in the next frame, in microseconds from its beat, or none if
 // that eye's mirror is out of step. During a slow frame, it's that frame's table as it stands.
-pub fn Viewer.flash_times(self, eye: Eye) -> [i32; width]? {
-  reading = try @mirrors[Int(eye)].sense()
-  if fault_in(reading) is none { flash_table(reading) } else { none }
-}
+pub fn Viewer.flash_times(self, eye: Eye) -> [i32; width]? { table_for(@mirrors[Int(eye)].sense()) }
 
 // A table depends on its own mirror and nothing else, and a lag that's in step only delays it. So
 // what test/every_swing.stet finds for a new viewer's left eye holds for either eye of any viewer.
