@@ -62,6 +62,8 @@ pub type Layout<C: Cells> {
 
 // `shifts` has the shift for each depth.
 pub fn Layout.new(sprites: [Sprite], shifts: [Int]) -> Layout<C> fails UnknownDepth {
+  from sprites
+
   // No column is painted ahead of its sweep.
   claim never uses Placed.paint
 
@@ -87,6 +89,7 @@ pub fn Layout.new(sprites: [Sprite], shifts: [Int]) -> Layout<C> fails UnknownDe
 
 // Returns the sprites that can be seen, from far to near.
 fn place_all<C: Cells>(sprites: [Sprite], shifts: [Int]) -> List<Placed<C>> {
+  from sprites
   proved require every sprite in sprites { 0 <= sprite.depth < shifts.size }
   claim every eye: Eye {
     every x in 0..width {
@@ -131,6 +134,7 @@ fn place_all<C: Cells>(sprites: [Sprite], shifts: [Int]) -> List<Placed<C>> {
 
 // Returns none if neither eye can see the sprite.
 inline fn place<C: Cells>(sprite: Sprite, shifts: [Int]) -> Placed<C>? {
+  from sprite
   claim every eye: Eye {
     every x in 0..width {
       every y in 0..height {
@@ -152,7 +156,7 @@ inline fn place<C: Cells>(sprite: Sprite, shifts: [Int]) -> Placed<C>? {
     stride: column_stride(sprite.art.height),
     spans: [left_span, right_span],
     top: u8(top),
-    blocks: u8((bottom - top).ceil_div(block_rows)),
+    blocks: u8(bottom - top).ceil_div(block_rows),
   }
 
   prove every eye: Eye {

@@ -1,11 +1,9 @@
-// Drives one eye's lights through a sweep. Its two columns are all the picture that the viewer
-// keeps.
+// One eye's lights. Its two columns are all the picture that the viewer keeps.
 
 import ./art { block_rows }
-import ./cells { Borrowed, Cells }
-import ./flash_table { FlashTable }
+import ./cells { Cells }
 import ./layout { Column, Layout }
-import ./screen { Eye, X, height, width }
+import ./screen { Eye, X, height }
 
 // The lights show one column while the next is built in the other, and then they swap.
 pub type Scanner { pub readonly eye: Eye, columns: [Column; 2] }
@@ -19,35 +17,6 @@ pub inline fn Scanner.build<C: Cells>(edit self, layout: Layout<C>, x: X) {
 
 // The lights of column x, which has to be one of the last two that were built.
 pub inline fn Scanner.lights(self, x: X) -> [u8] { @columns[x % 2][..height] }
-
-// Calls `flash` with each column's number, time and lights, from left to right.
-pub fn Scanner.sweep(
-  edit self,
-  layout: Layout<Borrowed>,
-  times: FlashTable,
-  flash: fn(Int, i32, [u8]),
-) {
-  claim never allocates
-
-  // Each column is built over the one from two flashes ago, so there's only ever room for two.
-  claim before Layout.paint(_, _, x, lights) {
-    x < 2 or every y in 0..height { lights[y] == layout.shade_at((old self).eye, x - 2, y) }
-  }
-
-  @build(layout, 0)
-  for x in 0..width {
-    invariant every y in 0..height {
-      @columns[x % 2][y] == layout.shade_at(@eye, x, y) or x == width
-    }
-
-    invariant every y in 0..height {
-      x == 0 or @columns[(x + 1) % 2][y] == layout.shade_at(@eye, x - 1, y)
-    }
-
-    flash(x, times[x], @lights(x))
-    if x + 1 < width { @build(layout, x + 1) }
-  }
-}
 
 // A scanner that kept anything else from a sweep, such as a third column, wouldn't meet this.
 pub spec fn Scanner.differs_only_in_columns(self, before: Scanner) -> Bool {

@@ -95,7 +95,7 @@ spec fn Viewer.is_on_course(self, sprites: [Sprite]) -> Bool {
       }
     })
       and if slow.status is :lit {
-        slow.sweeps[Int(eye)].is_on_course(slow.scene, eye, @mirror_of(eye))
+        slow.sweep_of(eye).is_on_course(slow.scene, eye, @mirror_of(eye))
       }
   }
 }

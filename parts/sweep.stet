@@ -1,6 +1,7 @@
-// One eye's pass across the picture, in which it flashes a column and then builds the next.
+// One eye's pass across the picture, in which it flashes a column and then builds the next. Whole
+// and slow frames both run it.
 
-import ./cells { Shared }
+import ./cells { Cells }
 import ./flash_table { FlashTable, all_land, table_for }
 import ./layout { Layout }
 import ./mirror { Mirror }
@@ -26,8 +27,17 @@ pub type Sweep {
 pub fn Sweep.dark() -> Sweep { Sweep { seen: Picture.black() } }
 
 // Gets ready for the first flash.
-pub fn Sweep.begin(edit self, reading: Reading?, scene: Layout<Shared>, edit scanner: Scanner) {
+pub fn Sweep.begin<C: Cells>(
+  edit self,
+  reading: Reading?,
+  scene: Layout<C>,
+  edit scanner: Scanner,
+) {
   proved require fault_in(reading) is none
+  claim never allocates
+
+  // Only the first column is built, and only once.
+  claim before Layout.paint(_, _, x, _) { x == 0 and Layout.paint.calls.size == 0 }
 
   @follow(reading)
   scanner.build(scene, 0)
@@ -54,11 +64,12 @@ pub fn Sweep.go_dark(edit self) {
   @seen = Picture.black()
 }
 
-// As in a whole frame, the table times each flash, and the mirror decides where it lands.
-pub fn Sweep.run_until(
+// Makes the flashes that are due by `now`. The table times each one, and the mirror decides where
+// it lands.
+pub inline fn Sweep.run_until<C: Cells>(
   edit self,
   now: Int,
-  scene: Layout<Shared>,
+  scene: Layout<C>,
   edit scanner: Scanner,
   actual: Mirror,
 ) {
@@ -73,16 +84,31 @@ pub fn Sweep.run_until(
 
   // A column isn't built until all those before it have been flashed, and it's the next to flash.
   claim before Layout.paint(_, _, x, _) { x == old @flashed + Mirror.column_at.calls.size }
+  claim before Mirror.column_at { Layout.paint.calls.size == Mirror.column_at.calls.size }
 
-  while @next_due() is some(due) and due <= now {
+  // Each column is built over the one from two flashes ago, so there's only ever room for two.
+  claim before Layout.paint(_, _, x, lights) {
+    x < 2 or every y in 0..height { lights[y] == scene.shade_at((old scanner).eye, x - 2, y) }
+  }
+
+  // The eye sees each flash where the mirror puts it, and not where it was meant to go.
+  claim before Picture.expose(_, x, _) { last Mirror.column_at returned landed and landed == x }
+
+  times = @times else return
+  first = @flashed
+  while @flashed < width and times[@flashed] <= now {
     decreases width - @flashed
 
+    due = times[@flashed]
     if actual.column_at(due) is some(x) { @seen.expose(x, scanner.lights(@flashed)) }
     @flashed += 1
-    @ready_at = Int(due) + build_time
     if @flashed < width { scanner.build(scene, @flashed) }
   }
+
+  if @flashed > first { @ready_at = Int(times[@flashed - 1]) + build_time }
 }
+
+pub fn Sweep.into_picture(take self) -> Picture { take @seen }
 
 pub fn Sweep.progress(self, now: Time, scanner: Scanner, actual: Mirror) -> Progress {
   Progress {
@@ -105,7 +131,7 @@ fn Sweep.next_column(self, now: Time, scanner: Scanner) -> NextColumn? {
   NextColumn { number: @flashed, due, lights }
 }
 
-pub spec fn Sweep.is_held_by(self, scanner: Scanner, scene: Layout<Shared>) -> Bool {
+pub spec fn Sweep.is_held_by<C: Cells>(self, scanner: Scanner, scene: Layout<C>) -> Bool {
   @times is none
     or ((@flashed == 0 or scanner.holds(scene, @flashed - 1))
       and (@flashed == width or scanner.holds(scene, @flashed)))
@@ -133,7 +159,7 @@ pub spec fn Sweep.is_retimed_from(self, before: Sweep, corrected: FlashTable?) -
 
 // The eye has seen just the scene's columns that have flashed, and the rest will land as they
 // should.
-pub spec fn Sweep.is_on_course(self, scene: Layout<Shared>, eye: Eye, actual: Mirror) -> Bool {
+pub spec fn Sweep.is_on_course<C: Cells>(self, scene: Layout<C>, eye: Eye, actual: Mirror) -> Bool {
   @times is some(times) and all_land(times, actual) and every x in 0..width {
     every y in 0..height {
       @seen.shade_at(x, y) == if x < @flashed { scene.shade_at(eye, x, y) } else { 0 }

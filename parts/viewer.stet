@@ -1,17 +1,18 @@
 // Puts the mirrors, the controller and the eyes together, and runs them a frame at a time.
 
-import ./cells { Borrowed, Shared }
+import ./cells { Borrowed, Cells, Shared }
 import ./flash_table as tables { FlashTable, all_land, table_for }
 import ./layout { Layout, Sprite, UnknownDepth }
 import ./mirror { Mirror, Swing }
+import ./open_frame { OpenFrame }
 import ./pause { Pause, Progress }
 import ./picture { Picture }
 import ./rules { shade_seen }
 import ./scanner { Scanner }
 import ./screen { Eye, X, height, width }
-import ./slow_frame { SlowFrame }
-import ./sync { Fault, Lock, Status, fault_in }
-import ./timing { Microseconds, Reading }
+import ./sweep { Sweep }
+import ./sync { Fault, Lock, Status }
+import ./timing { Microseconds }
 
 part slow_rules
 
@@ -27,7 +28,7 @@ pub type Viewer {
 
   // The frame that has been started, until it's finished. Without the Box, whole frames of large
   // sprites measured a fifth slower.
-  slow: Box<SlowFrame>? = none,
+  slow: Box<OpenFrame<Shared>>? = none,
 }
   claim @scanners[0].eye == :left and @scanners[1].eye == :right
   claim if @slow is some(slow) { slow.is_held_by(@scanners) }
@@ -125,62 +126,33 @@ pub fn Viewer.show(edit self, sprites: [Sprite]) -> Frame fails UnknownDepth {
   claim every eye in 0..2 { @scanners[eye].differs_only_in_columns(old @scanners[eye]) }
 
   // Nothing is painted or seen but by a sweep, whose claims say how.
-  claim never uses Layout.paint except [sweep]
-  claim never uses Picture.expose except [sweep]
+  claim never uses Layout.paint except [Sweep.begin, Sweep.run_until]
+  claim never uses Picture.expose except [Sweep.run_until]
 
-  if @is_mid_frame() { frame_is_unfinished() }
-  scene = Layout<Borrowed>.new(sprites, @shifts)
-  left = @mirrors[0].sense()
-  right = @mirrors[1].sense()
-  status = @lock.update(left, right)
-
-  var frame = Frame { left: Picture.black(), right: Picture.black(), status }
-  if status is :lit {
-    sweep(edit @scanners[0], scene, left, @mirrors[0], edit frame.left)
-    sweep(edit @scanners[1], scene, right, @mirrors[1], edit frame.right)
-  }
-
-  for edit swinging in @mirrors { swinging.advance() }
-  frame
+  frame = @open_frame<Borrowed>(sprites)
+  @close_frame(frame)
 }
 
-// The controller times its flashes by the reading, and the mirror decides where they land.
-fn sweep(
-  edit scanner: Scanner,
-  scene: Layout<Borrowed>,
-  reading: Reading?,
-  actual: Mirror,
-  edit seen: Picture,
-) {
-  proved require fault_in(reading) is none
-  proved require seen.is_black()
-  claim scanner.differs_only_in_columns(old scanner)
-  claim if table_for(reading) is some(table) and all_land(table, actual) {
-    every x in 0..width {
-      every y in 0..height { seen.shade_at(x, y) == scene.shade_at(scanner.eye, x, y) }
-    }
-  }
+// Every frame begins here. Whole and slow ones differ only in how they hold the sprites' pixels,
+// which is for the speed that cells.stet describes.
+inline fn Viewer.open_frame<C: Cells>(edit self, sprites: [Sprite]) -> OpenFrame<C>
+    fails UnknownDepth {
+  from sprites
 
-  // A column isn't built until all those before it have been flashed, and it's the next to flash.
-  claim before Layout.paint(_, _, x, _) { Mirror.column_at.calls.size == x }
-  claim before Mirror.column_at { Layout.paint.calls.size == Mirror.column_at.calls.size + 1 }
+  if @is_mid_frame() { frame_is_unfinished() }
+  scene = Layout<C>.new(sprites, @shifts)
+  readings = [@mirrors[0].sense(), @mirrors[1].sense()]
+  status = @lock.update(readings[0], readings[1])
+  OpenFrame.new(scene, status, readings, edit @scanners)
+}
 
-  // The eye sees each flash where the mirror puts it, and not where it was meant to go.
-  claim before Picture.expose(_, x, _) { last Mirror.column_at returned landed and landed == x }
+// Every frame ends here, with the flashes that are left. Then the mirrors move on.
+fn Viewer.close_frame<C: Cells>(edit self, take frame: OpenFrame<C>) -> Frame {
+  proved require not @is_mid_frame() and frame.is_held_by(@scanners)
 
-  spec eye = scanner.eye
-  times = table_for(reading) else panic("a mirror in step has a table")
-  scanner.sweep(scene, times, (flashed, time, lights) => {
-    invariant if all_land(times, actual) {
-      every x in 0..width {
-        every y in 0..height {
-          seen.shade_at(x, y) == if x < flashed { scene.shade_at(eye, x, y) } else { 0 }
-        }
-      }
-    }
-
-    if actual.column_at(time) is some(x) { seen.expose(x, lights) }
-  })
+  (left, right, status) = frame.finish(edit @scanners, @mirrors)
+  for edit swinging in @mirrors { swinging.advance() }
+  Frame { left, right, status }
 }
 
 // Starts a slow frame, with its clock at 0. It's refused just as `show` would be.
@@ -191,7 +163,7 @@ pub fn Viewer.start(edit self, sprites: [Sprite]) fails UnknownDepth {
   claim if succeeds {
     @slow is some(slow)
       and slow.time == 0
-      and every sweep in slow.sweeps { sweep.flashed == 0 and sweep.ready_at == 8 }
+      and every sweep in [slow.left, slow.right] { sweep.flashed == 0 and sweep.ready_at == 8 }
   }
 
   claim if succeeds and (old self).tables_land() { @is_on_course(sprites) }
@@ -203,12 +175,7 @@ pub fn Viewer.start(edit self, sprites: [Sprite]) fails UnknownDepth {
   claim before frame_is_unfinished { (old self).is_mid_frame() }
   claim terminates
 
-  if @is_mid_frame() { frame_is_unfinished() }
-  scene = Layout<Shared>.new(sprites, @shifts)
-  left = @mirrors[0].sense()
-  right = @mirrors[1].sense()
-  status = @lock.update(left, right)
-  @slow = Box.of(SlowFrame.start(scene, status, left, right, edit @scanners))
+  @slow = Box.of(@open_frame<Shared>(sprites))
 }
 
 // Whether a slow frame has been started, and hasn't been finished.
@@ -221,8 +188,8 @@ pub fn Viewer.step(edit self, duration: Microseconds) {
     and after.time == min(before.time + duration, 20_000)
     and after.status == before.status
     and identical(after.scene, before.scene)
-    and every eye in 0..2 {
-      after.sweeps[eye].has_run_from(before.sweeps[eye], after.time)
+    and every eye: Eye {
+      after.sweep_of(eye).has_run_from(before.sweep_of(eye), after.time)
     }
 
   claim identical(self, Viewer { ..old self, scanners: @scanners, slow: @slow })
@@ -260,7 +227,7 @@ pub fn Viewer.finish(edit self) -> Frame {
   claim if result.status is not :lit { result.left.is_black() and result.right.is_black() }
   claim every eye: Eye {
     if old @slow is some(slow)
-        and slow.sweeps[Int(eye)].is_on_course(slow.scene, eye, (old self).mirror_of(eye)) {
+        and slow.sweep_of(eye).is_on_course(slow.scene, eye, (old self).mirror_of(eye)) {
       every x in 0..width {
         every y in 0..height {
           (if eye is :left { result.left } else { result.right }).shade_at(x, y)
@@ -282,9 +249,7 @@ pub fn Viewer.finish(edit self) -> Frame {
   claim terminates
 
   slow = @slow.take() else no_frame_is_started()
-  (left, right, status) = slow.finish(edit @scanners, @mirrors)
-  for edit swinging in @mirrors { swinging.advance() }
-  Frame { left, right, status }
+  @close_frame(take slow.value)
 }
 
 // This can't be a failure, or a `require`, since either would ask more of the programs that only
@@ -371,7 +336,7 @@ spec fn is_view_of(seen: Picture, sprites: [Sprite], shifts: [Int], eye: Eye) ->
 // scanner holds, which are those columns of the scene.
 spec fn Viewer.shows_its_columns(self, eye: Eye, seen: Progress) -> Bool {
   slow = @slow else return false
-  sweep = slow.sweeps[Int(eye)]
+  sweep = slow.sweep_of(eye)
   seen.flashed == sweep.flashed
     and seen.picture == sweep.seen
     and (seen.last is not none) == (slow.status is :lit and seen.flashed > 0)
@@ -398,10 +363,13 @@ spec fn Viewer.mirror_of(self, eye: Eye) -> Mirror {
   if eye is :left { @mirrors[0] } else { @mirrors[1] }
 }
 
+spec fn other_eye(eye: Eye) -> Eye {
+  if eye is :left { :right } else { :left }
+}
+
 // In a slow frame, an upset also has that frame judged again, which can set the wait to relock.
 spec fn Viewer.differs_only_in_mirror(self, before: Viewer, eye: Eye) -> Bool {
-  other = if eye is :left { Eye.right } else { Eye.left }
-  @mirror_of(other) == before.mirror_of(other)
+  @mirror_of(other_eye(eye)) == before.mirror_of(other_eye(eye))
     and if before.slow is none {
       identical(self, Viewer { ..before, mirrors: @mirrors })
     } else {
@@ -415,7 +383,7 @@ spec fn Viewer.is_judged_from(self, earlier: Viewer, eye: Eye, corrected: FlashT
   after = @slow else return false
   if before.status is :lost(_) { return identical(after, before) and @lock == earlier.lock }
 
-  was = before.sweeps[Int(eye)]
+  was = before.sweep_of(eye)
   survives = corrected is some(times)
     and (before.status is :relocking
       or was.flashed == width
@@ -425,8 +393,8 @@ spec fn Viewer.is_judged_from(self, earlier: Viewer, eye: Eye, corrected: FlashT
   if survives {
     after.status == before.status
       and @lock == earlier.lock
-      and identical(after.sweeps[1 - Int(eye)], before.sweeps[1 - Int(eye)])
-      and after.sweeps[Int(eye)].is_retimed_from(was, corrected)
+      and identical(after.sweep_of(other_eye(eye)), before.sweep_of(other_eye(eye)))
+      and after.sweep_of(eye).is_retimed_from(was, corrected)
   } else {
     :lost(faults) = after.status else return false
     (own, other) = if eye is :left {
