@@ -76,30 +76,6 @@ pub fn a_frame_is_right_or_black(
   )
 }
 
-// Each mirror that has a table puts those flashes on their own columns. This is the condition of
-// `show`'s claim too, and test/every_swing.stet tests it.
-spec fn Viewer.tables_land(self) -> Bool {
-  every eye: Eye {
-    @flash_times(eye) returns _
-      and if @flash_times(eye) is some(times) { all_land(times, @mirror_of(eye)) }
-  }
-}
-
-// The slow frame is of these sprites, and if it's lit, it's right so far and its flashes will land.
-spec fn Viewer.is_on_course(self, sprites: [Sprite]) -> Bool {
-  slow = @slow else return false
-  every eye: Eye {
-    (every x in 0..width {
-      every y in 0..height {
-        slow.scene.shade_at(eye, x, y) == shade_seen(sprites, @shifts, eye, x, y)
-      }
-    })
-      and if slow.status is :lit {
-        slow.sweep_of(eye).is_on_course(slow.scene, eye, @mirror_of(eye))
-      }
-  }
-}
-
 spec fn look_alike(a: Picture, b: Picture) -> Bool {
   every x in 0..width {
     every y in 0..height { a.shade_at(x, y) == b.shade_at(x, y) }
