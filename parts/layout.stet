@@ -68,15 +68,7 @@ pub fn Layout.new(sprites: [Sprite], shifts: [Int]) -> Layout<C> fails UnknownDe
   claim never uses Placed.paint
 
   claim fails == sprites.any(sprite => not (0 <= sprite.depth < shifts.size))
-  claim if succeeds {
-    every eye: Eye {
-      every x in 0..width {
-        every y in 0..height {
-          result.shade_at(eye, x, y) == shade_seen(sprites, shifts, eye, x, y)
-        }
-      }
-    }
-  }
+  claim if succeeds { result.is_layout_of(sprites, shifts) }
 
   if sprites.find_where(sprite => not (0 <= sprite.depth < shifts.size)) is some(at) {
     fail UnknownDepth { sprite: at, depth: sprites[at].depth }
@@ -318,6 +310,17 @@ inline fn overlay(edit under: [u8], cells: [u8]) {
 
 pub spec fn Layout.shade_at(self, eye: Eye, x: Int, y: Int) -> u8 {
   topmost(@placed, @placed.size, eye, x, y)
+}
+
+// For both eyes, it has just the shades that rules.stet gives for these sprites.
+pub spec fn Layout.is_layout_of(self, sprites: [Sprite], shifts: [Int]) -> Bool {
+  every eye: Eye {
+    every x in 0..width {
+      every y in 0..height {
+        @shade_at(eye, x, y) == shade_seen(sprites, shifts, eye, x, y)
+      }
+    }
+  }
 }
 
 // The column where an eye sees a sprite's left edge. It's an i128 so that no position or shift can

@@ -160,9 +160,14 @@ pub spec fn Sweep.is_retimed_from(self, before: Sweep, corrected: FlashTable?) -
 // The eye has seen just the scene's columns that have flashed, and the rest will land as they
 // should.
 pub spec fn Sweep.is_on_course<C: Cells>(self, scene: Layout<C>, eye: Eye, actual: Mirror) -> Bool {
-  @times is some(times) and all_land(times, actual) and every x in 0..width {
+  @times is some(times) and all_land(times, actual) and is_swept_up_to(@seen, scene, eye, @flashed)
+}
+
+// The picture has the scene's columns before `end`, and is black from there on.
+pub spec fn is_swept_up_to<C: Cells>(seen: Picture, scene: Layout<C>, eye: Eye, end: Int) -> Bool {
+  every x in 0..width {
     every y in 0..height {
-      @seen.shade_at(x, y) == if x < @flashed { scene.shade_at(eye, x, y) } else { 0 }
+      seen.shade_at(x, y) == if x < end { scene.shade_at(eye, x, y) } else { 0 }
     }
   }
 }

@@ -1,7 +1,6 @@
 // Puts the mirrors, the controller and the eyes together, and runs them a frame at a time. This
 // file has the viewer's state, and the steps that begin and end every frame. In its parts:
-// - viewer_whole, viewer_slow and viewer_upsets have the rest of a caller's calls, and their
-//   claims.
+// - viewer_whole, viewer_slow and viewer_upsets have a caller's other calls, with their claims.
 // - viewer_terms defines the words that those claims use.
 // - slow_rules and table_rules prove the rules that span several calls.
 
@@ -15,7 +14,7 @@ import ./picture { Picture }
 import ./rules { shade_seen }
 import ./scanner { Scanner }
 import ./screen { Eye, X, height, width }
-import ./sweep { Sweep }
+import ./sweep { Sweep, is_swept_up_to }
 import ./sync { Fault, Lock, Status }
 import ./timing { Microseconds }
 

@@ -72,12 +72,7 @@ pub fn Viewer.finish(edit self) -> Frame {
   claim every eye: Eye {
     if old @slow is some(slow)
         and slow.sweep_of(eye).is_on_course(slow.scene, eye, (old self).mirror_of(eye)) {
-      every x in 0..width {
-        every y in 0..height {
-          (if eye is :left { result.left } else { result.right }).shade_at(x, y)
-            == slow.scene.shade_at(eye, x, y)
-        }
-      }
+      is_swept_up_to(result.picture_of(eye), slow.scene, eye, width)
     }
   }
 

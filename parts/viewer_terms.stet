@@ -4,7 +4,13 @@ part of viewer
 
 // The pictures.
 
-// The picture is just what rules.stet says that this eye should see.
+spec fn Frame.picture_of(self, eye: Eye) -> Picture {
+  if eye is :left { @left } else { @right }
+}
+
+// The picture is just what rules.stet says that this eye should see. A frame keeps a layout and not
+// its sprites, so the proofs get here in two links: `Layout.is_layout_of` ties the sprites to the
+// layout, and `is_swept_up_to` ties the layout to the picture.
 spec fn is_view_of(seen: Picture, sprites: [Sprite], shifts: [Int], eye: Eye) -> Bool {
   every x in 0..width {
     every y in 0..height {
@@ -25,16 +31,12 @@ spec fn Viewer.tables_land(self) -> Bool {
 // The slow frame is of these sprites, and if it's lit, it's right so far and its flashes will land.
 spec fn Viewer.is_on_course(self, sprites: [Sprite]) -> Bool {
   slow = @slow else return false
-  every eye: Eye {
-    (every x in 0..width {
-      every y in 0..height {
-        slow.scene.shade_at(eye, x, y) == shade_seen(sprites, @shifts, eye, x, y)
-      }
-    })
-      and if slow.status is :lit {
+  slow.scene.is_layout_of(sprites, @shifts)
+    and if slow.status is :lit {
+      every eye: Eye {
         slow.sweep_of(eye).is_on_course(slow.scene, eye, @mirror_of(eye))
       }
-  }
+    }
 }
 
 // What a look shows.

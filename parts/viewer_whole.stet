@@ -26,7 +26,7 @@ pub fn Viewer.show(edit self, sprites: [Sprite]) -> Frame fails UnknownDepth {
   claim if succeeds and result.status is :lit {
     every eye: Eye {
       if (old self).flash_times(eye) is some(times) and all_land(times, (old self).mirror_of(eye)) {
-        is_view_of(if eye is :left { result.left } else { result.right }, sprites, @shifts, eye)
+        is_view_of(result.picture_of(eye), sprites, @shifts, eye)
       }
     }
   }
@@ -81,5 +81,6 @@ pub fn Viewer.show(edit self, sprites: [Sprite]) -> Frame fails UnknownDepth {
   claim never uses Picture.expose except [Sweep.run_until]
 
   frame = @open_frame<Borrowed>(sprites)
+  prove frame.scene.is_layout_of(sprites, @shifts)
   @close_frame(frame)
 }
