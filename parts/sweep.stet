@@ -65,7 +65,8 @@ pub fn Sweep.go_dark(edit self) {
 }
 
 // Makes the flashes that are due by `now`. The table times each one, and the mirror decides where
-// it lands.
+// it lands. It's inlined, and sets `ready_at` after its loop, so that whole frames pay nothing for
+// being able to stop.
 pub inline fn Sweep.run_until<C: Cells>(
   edit self,
   now: Int,

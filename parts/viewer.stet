@@ -75,8 +75,9 @@ inline fn Viewer.open_frame<C: Cells>(edit self, sprites: [Sprite]) -> OpenFrame
   OpenFrame.new(scene, status, readings, edit @scanners)
 }
 
-// Every frame ends here, with the flashes that are left. Then the mirrors move on.
-fn Viewer.close_frame<C: Cells>(edit self, take frame: OpenFrame<C>) -> Frame {
+// Every frame ends here, with the flashes that are left. Then the mirrors move on. Unless this and
+// `open_frame` are inlined, bench/main.stet measures crowded whole frames up to a tenth slower.
+inline fn Viewer.close_frame<C: Cells>(edit self, take frame: OpenFrame<C>) -> Frame {
   proved require not @is_mid_frame() and frame.is_held_by(@scanners)
 
   (left, right, status) = frame.finish(edit @scanners, @mirrors)
