@@ -1,9 +1,21 @@
 # mirrorscope
 
-A simulated stereo viewer that shows how two flat pictures become depth. Each eye has one column of 224 lights, and a swinging mirror that sweeps it across the view. The lights flash 384 times in a sweep, at times worked out from the mirror's sensor, and each column is built just before its flash. You give it sprites with depths, and get back the picture that each eye would see.
+This package simulates a stereo viewer, to show how two flat pictures become depth. You give it sprites with depths, and it gives you the picture that each eye would see.
 
-## Using it
-Add the package with `stet add PATH/TO/THIS/FOLDER toys/mirrorscope`.
+Each eye has just one column of 224 lights, and a swinging mirror that sweeps it across the view. The lights flash 384 times in a sweep, and each column is built just before its flash. The flashes are timed by the mirror's sensor, so the picture holds still while a mirror drifts. If either mirror loses step, both eyes go dark.
+
+## See it first
+Run the demo from this folder. It films an aquarium through the viewer, and saves four films that a browser can open.
+
+    stet build demo/main.stet -o tmp/demo && tmp/demo
+
+- **wiggle.gif** flips between the eyes, so you see the depth without glasses.
+- **glasses.gif** is for red and cyan glasses, with red on the left. It goes dark when a mirror is knocked.
+- **pair.gif** has the two flat pictures side by side.
+- **slow.gif** shows the pictures being built in slow motion, with captions.
+
+## Showing a frame
+Add the package to your project with `stet add PATH/TO/THIS/FOLDER toys/mirrorscope`. This program prints the start of each eye's top row.
 
 ```stet
 import toys/mirrorscope { Art, Sprite, Viewer }
@@ -11,84 +23,65 @@ import toys/mirrorscope { Art, Sprite, Viewer }
 fn main() {
   // At depth 0 the eyes' copies are 4 columns apart, and at depth 1 they coincide.
   var viewer = Viewer.new([4, 0])
-  sprites = [
+  frame = viewer.show([
     Sprite { art: Art.parse("fff"), x: 4, y: 0, depth: 0 },
     Sprite { art: Art.parse("123456789ab"), x: 0, y: 0, depth: 1 },
-  ]
+  ])
 
-  frame = viewer.show(sprites)
   for picture in [frame.left, frame.right] {
     Console.print(picture.to_rows()[..11].map(shade => shade.hex(1)).join(""))
   }
-
-  viewer.knock(:left, 2000)
-  knocked = viewer.show(sprites)
-  Console.print("both dark: {knocked.left.is_black() and knocked.right.is_black()}")
 }
 ```
 ```text
 123456fffab
 12fff6789ab
-both dark: true
 ```
 
-| Call | What it does |
+`Viewer.new` takes a shift for each depth, nearest first. A shift is how many columns further right the left eye sees a sprite than the right eye does, so a positive one stands out of the screen. Nearer sprites cover farther ones, and at one depth a later sprite covers an earlier one.
+
+`Art.parse` reads a line for each row, in which a hex digit is one of 16 shades and a dot is clear. `Art.draw(width, height, pixel)` asks your function for each pixel's shade instead, or none for clear. It asks once for each, down one column and then the next.
+
+`show` runs one frame of 20 ms, and returns its `left` and `right` pictures and its `status`. It fails if a sprite's depth has no shift. You read a picture's 384 by 224 shades with `get(x, y)`, `column(x)`, `to_rows()` or `is_black()`.
+
+A sprite is cut off at the edges, unless you mark it by giving it `art.kept_in_view()`. A marked sprite slides in just far enough to be whole in both eyes, clear pixels included. Its two copies slide together, and other sprites can still cover it. If the copies can't both be whole, it slides just far enough to show as many columns as it can, counting both eyes together.
+
+The mark belongs to the copy of the art that `kept_in_view()` returns, so if you change a sprite's art, mark the new art too. `art.is_kept_in_view` reads the mark, and `kept_in_view(false)` returns a copy without it.
+
+## Playing with the mirrors
+You can upset either mirror, between frames or in the middle of one.
+
+- `viewer.knock(eye, delay)` makes it late by some microseconds. It halves its lag in each frame after that.
+- `viewer.set_swing(eye, Swing { reach, period })` changes how far it swings from the middle, which is 300 columns at first, and how long a swing takes, which is 20,000 µs.
+- `viewer.set_sensor_covered(eye, is_covered)` blinds its sensor, or uncovers it.
+
+A table of flash times, which `viewer.flash_times(eye)` returns, makes up for all this until the mirror has a fault. Then both eyes go dark, and the status is `:lost`, with each mirror's first fault from the list below. The next two good frames are `:relocking` and still dark, and after that they're `:lit` again.
+
+| Fault | When a mirror has it |
 |-|-|
-| `Art.parse(text)` | Reads art, a line for each row. A hex digit is one of 16 shades, and a dot is clear. |
-| `Art.draw(width, height, pixel)` | Asks a function for each pixel's shade, or none for clear. It asks once for each, down one column and then the next. |
-| `art.kept_in_view()` | Returns a copy that marks its sprite to be kept in view. `kept_in_view(false)` returns one that doesn't, and `art.is_kept_in_view` says which it is. |
-| `Viewer.new(shifts)` | Assigns a shift to each depth, nearest first. It's how many columns further right the left eye sees a sprite than the right eye does, so a positive one stands out of the screen. |
-| `viewer.show(sprites)` | Runs one frame of 20 ms, and returns its `left` and `right` pictures and its `status`. It fails if a sprite's depth has no shift. |
-| `picture.get(x, y)`, `column(x)`, `to_rows()`, `is_black()` | Read a picture of 384 by 224 shades. |
-| `viewer.set_swing(eye, Swing { reach, period })` | Changes how far a mirror swings from the middle (300 columns at first), and how long a swing takes (20,000 µs). |
-| `viewer.knock(eye, delay)` | Makes a mirror late by some microseconds. It halves its lag in each frame after that. |
-| `viewer.set_sensor_covered(eye, is_covered)` | Blinds a sensor, or uncovers it. |
-| `viewer.flash_times(eye)` | Returns that mirror's corrected table of flash times. |
+| `:no_signal` | Its sensor is covered, or its reach is 224 or less. |
+| `:off_pace` | Its period is outside 19,600 to 20,401 µs. |
+| `:off_beat` | It's over 500 µs early or late. |
+| `:too_fast` | It swings so wide that there mightn't be 8 µs to build each column. That's a reach above 394 at the usual period, and the limit is from 387 to 400 at others. The limit can waver by a column, so a reach of 394 is lit at 20,002 and 20,004 µs, but too fast at 20,003. |
 
-The table makes up for a mirror that drifts, until it has one of these faults. Then the status is `:lost`, with each mirror's fault, and both eyes go dark. They stay dark for two good frames more, whose status is `:relocking`.
-
-| Fault | When |
-|-|-|
-| `:no_signal` | The sensor is covered, or the reach is 224 or less. |
-| `:off_pace` | The period is outside 19,600 to 20,401 µs. |
-| `:off_beat` | The mirror is over 500 µs early or late. |
-| `:too_fast` | It swings so wide that there mightn't be 8 µs to build each column. That's a reach above 394 at the usual period. At others that are in step, the limit is from 387 to 400. It can waver by a column from one period to the next: a reach of 394 is lit at 20,002 and 20,004 µs, but too fast at 20,003. |
-
-## Keeping a sprite in view
-A sprite is cut off at the edges, unless you mark it. To do that, give it `art.kept_in_view()`. The art that you began with stays unmarked, and the two share their pixels. With a new viewer like the one above:
+To watch a frame being built, run it as a slow frame. `start` takes the same sprites as `show`, and `step` moves the clock on by some microseconds, as far as 20,000, making the flashes that it reaches. `finish` runs what's left, and returns the frame.
 
 ```stet
-label = Sprite { art: Art.parse("123").kept_in_view(), x: -50, y: -9, depth: 0 }
-frame = viewer.show([label])
-for picture in [frame.left, frame.right] {
-  Console.print(picture.to_rows()[..8].map(shade => shade.hex(1)).join(""))
+import toys/mirrorscope { Art, Sprite, Viewer }
+
+fn main() {
+  var viewer = Viewer.new([0])
+  viewer.start([Sprite { art: Art.parse("123456789ab") }])
+  viewer.step(12_838)
+
+  eye = viewer.look().left
+  row = eye.picture.to_rows()[..11].map(shade => shade.hex(1)).join("")
+  Console.print("{eye.flashed} columns have flashed: {row}")
+  if eye.next is some(next) { Console.print("column {next.number} is due at {next.due}") }
+
+  viewer.knock(:right, 2000)
+  Console.print("left eye dark too: {viewer.finish().left.is_black()}")
 }
-```
-```text
-00001230
-12300000
-```
-
-- A marked sprite slides in from any edge and any distance, just far enough to be whole in both eyes if there's room. Its size is its art's whole rectangle, clear pixels included.
-- Its two copies slide together, so they stay their depth's shift apart. Near a side, it therefore moves for both eyes even if only one would have lost part of it.
-- If its width and its shift, whether positive or negative, need more than 384 columns between them, its copies can't both be whole. It then slides sideways just far enough to show as many of its columns as it can, counting both eyes together, and stays put if it already shows that many. With a shift of 4, art 381 wide goes from x = 1000 to x = 2, where the eyes see 380 and 381 of its columns.
-- It isn't slid sideways if it's over 384 wide, or if its shift is 384 or more, positive or negative, since the eyes then can't share any part of it. It isn't slid up or down if it's over 224 high. It still slides the other way.
-- It keeps its depth and its place in the list, so other sprites can cover it as usual. Slow frames show it as whole ones do.
-- The mark belongs to the art, so if you change a marked sprite's art, mark the new art too.
-
-## Slow motion
-A frame can also be stepped by the microsecond, looked at, and upset partway. With a new viewer, and the sprites above:
-
-```stet
-viewer.start(sprites)
-viewer.step(12_838)
-eye = viewer.look().left
-row = eye.picture.to_rows()[..11].map(shade => shade.hex(1)).join("")
-Console.print("{eye.flashed} columns have flashed: {row}")
-if eye.next is some(next) { Console.print("column {next.number} is due at {next.due}") }
-
-viewer.knock(:right, 2000)
-Console.print("left eye dark too: {viewer.finish().left.is_black()}")
 ```
 ```text
 4 columns have flashed: 12340000000
@@ -96,93 +89,36 @@ column 4 is due at 12851
 left eye dark too: true
 ```
 
-| Call | What it does |
-|-|-|
-| `viewer.start(sprites)` | Starts a slow frame at 0 µs. It fails just when `show` would. |
-| `viewer.step(microseconds)` | Moves the clock on, and makes the flashes that it reaches. The clock stops at 20,000. |
-| `viewer.look()` | Returns a copy of the `time`, the `status` so far, and the progress of the `left` and `right` eyes. |
-| `viewer.finish()` | Runs what's left, moves the mirrors on, and returns the frame as `show` does. |
-| `viewer.is_mid_frame()` | Whether a slow frame is unfinished. While one is, `show` and `start` panic. While none is, `step`, `look` and `finish` do. |
+`look` returns a copy of the `time`, the `status` and each eye's progress. That has the column that the mirror points at (`mirror_at`), the `picture` so far, and the `last` and `next` columns with their `lights`. The next has no lights until it's built, 8 µs after the last flash or the start. While the frame isn't lit, nothing flashes, both pictures are black, and there's no `last` or `next`.
 
-| An eye's progress | What it is |
-|-|-|
-| `mirror_at` | The column that the mirror points at, even outside the picture. |
-| `flashed`, `picture` | How many columns have flashed, and the picture so far. |
-| `last` | The column that flashed last, if any, with its `number` and `lights`. |
-| `next` | The next column, if any, with its `number` and when it's `due`. Its `lights` are none until it's built, 8 µs after the last flash or the start. |
+An upset at a pause takes effect at once, and the remaining flashes follow the corrected table. A fault loses the frame for good, and turns both pictures wholly black. A mirror is then also `:too_fast` if its next flash would be due at or before the present time, or before that column is built.
 
-While the status isn't `:lit`, nothing flashes, both pictures are black, and there's no `last` or `next`.
-
-At a pause, `knock`, `set_swing` and `set_sensor_covered` take effect at once, and the mirror's remaining flashes follow its corrected table. If it has one of the four faults, the frame is lost and stays lost, and both pictures go wholly black. It's also `:too_fast` if its next flash would now be due at or before the present time, or before that column is built.
-
-## The demo
-    stet build demo/main.stet -o tmp/demo && tmp/demo
-
-It films an aquarium while one mirror drifts and the other gets knocked, and then in slow motion, and saves four files that a browser can open.
-- **wiggle.gif** flips between the eyes, and needs no glasses.
-- **glasses.gif** is for red and cyan glasses, with red on the left.
-- **pair.gif** has the two flat pictures side by side.
-- **slow.gif** shows the pictures growing, where the mirrors point, and each eye's two columns, with captions. One frame runs to its end, and a second is knocked dark.
-
-## Speed
-bench/main.stet times whole frames, with both eyes and the simulated mirrors. On one core of a Xeon, a frame takes about 0.07 ms with 100 sprites of 32 by 32, 0.3 ms with 1,000 of 16 by 16, and 35 ms with 100,000 of 8 by 8. Running a frame in 20,000 steps adds about 0.2 ms. A `look` copies both pictures, so one after every step adds up to about 150 ms more. That's with the 100 sprites, keeping the previous look to read beside the new one, which measures 80 to 130 ms. Reading much of each look costs extra: if you compare both whole pictures with the previous look's every time, allow 300 ms a frame.
+## Limits
+- A marked sprite doesn't slide sideways if its art is over 384 wide, or if its shift is 384 or more either way. It doesn't slide up or down if its art is over 224 high. It still slides in the other direction.
+- `show` and `start` panic while a slow frame is unfinished, and `step`, `look` and `finish` panic while none is. `viewer.is_mid_frame()` tells you which it is.
+- Your code panics if it passes a negative step, a reach outside 0 to 1,000,000,000 or a period outside 1 to 1,000,000,000, or if it asks a picture for a pixel or a column outside its edges.
+- On one core of a Xeon, bench/main.stet measures about 0.07 ms a frame for 100 sprites of 32 by 32, and 35 ms for 100,000 of 8 by 8. Running a frame in 20,000 steps adds under 0.2 ms.
+- A `look` copies both pictures, so looking after every microsecond adds up to about 150 ms a frame. Allow 300 ms if you also compare both whole pictures with the previous look's each time.
 
 ## What's proved
-These rules cover the calls that return, and take the standard library's claims, such as its sort's, on trust. The proofs leave out the trigonometry, so two things that these rules rest on are only tested:
-- **That each flash lands on its own column.** Every rule below about what a lit picture shows depends on this, in whole and slow frames.
-- **Which swings are too fast.** So it's proved that the viewer goes dark for the other three faults, but only tested that a healthy one lights up.
+The compiler proves these rules for the calls that return, and takes the standard library's claims on trust. The proofs leave out the trigonometry. So **every rule about what a lit picture shows assumes that each flash lands on its own column,** which is only tested.
 
-**The pictures.** parts/rules.stet says what an eye should see, and shares no code with the painter.
-- In a `:lit` frame, every pixel of both pictures is that of the nearest sprite there, or black if there's none. At one depth, the later sprite wins. Each sprite is on the same rows for both eyes, and its copies are exactly its depth's shift apart. This holds for any sprites and shifts.
-- `get`, `column`, `to_rows` and `is_black` all read those same pixels.
-- Art that `Art.parse` accepts has the text's pixels. `Art.draw` keeps its function's pixels, which is proved for the functions that this package and its demo pass.
+- **The pictures are right.** In a lit frame, every pixel is that of the nearest sprite there, or black if there's none. Each sprite is on the same rows for both eyes, and its copies are exactly its depth's shift apart. Art that `Art.parse` accepts has its text's pixels.
+- **Marked sprites stay in view.** Within the limits above, one slides to the nearest place where it's whole, or else where it has the most columns between the pictures' sides. Marking changes nothing but where it is.
+- **The eyes go dark together.** A frame that isn't lit is black in both eyes. A frame is lost if either mirror has no signal, is off pace or is off the beat, and a mirror is blamed for one of those three only if it has it.
+- **The mirrors recover.** An upset leaves the other mirror alone, and both move on once in every frame. One that's left alone, and isn't off pace, is back on the beat within seven frames.
+- **The viewer keeps two columns for each eye.** No column is built until all those before it have flashed, a look shows those same two, and no other part of a picture is kept for the next frame. The proof doesn't rule out a further copy of a column during a frame.
+- **Slow frames agree with whole ones.** However an undisturbed frame is cut into steps, it ends as a whole one does. After any upsets, it ends either lit, with the right pictures, or black in both eyes.
+- **Only bad input is refused.** A frame is refused exactly when a sprite's depth has no shift, and the viewer is then unchanged. `Art.parse` refuses a text exactly when it isn't a rectangle of hex digits and dots.
+- **Frames end, and panic only in known places.** Given enough memory and numbers in range, `show`, `start`, `step` and `finish` always end. They, `look` and the three upsets can only panic if they're called out of turn, or in three range checks on the results of trigonometry.
 
-**Marked sprites.** These hold in whole and slow frames. parts/slide_rules.stet has the first four.
-- If there's anywhere that a marked sprite would be whole in both eyes, every pixel of it is inside both pictures, though other sprites may cover it. In each direction that has room, it goes to the nearest place where it's whole.
-- If its art is from 1 to 384 wide, and its shift is under 384 either way, no position has more of its columns between the pictures' sides, counting both eyes together. It goes to the nearest that has that many, and each eye has at least one. This counts columns that are clear, covered, or above or below the picture.
-- A sprite doesn't move if it's unmarked, or in a direction in which it's already whole in both eyes. It only moves up or down to be whole that way, and sideways to be whole or, within those limits, to show more columns.
-- A scene with marks looks just like one with none, whose sprites were put by hand where they slide to.
-- Art from `Art.parse` and `Art.draw` is unmarked. `kept_in_view` sets the mark, and keeps the size and the pixels.
-
-**Going dark.**
-- If either mirror has no signal, is off pace or is off the beat, both pictures of that frame are black. This goes by how the mirror really moves, and not by the sensor's reading.
-- A mirror is blamed for one of those three faults only if it has it, and has none that's higher in the table of faults.
-- Whenever the status isn't `:lit`, both pictures are black.
-- A whole frame is `:lit` exactly when both mirrors have a table of flash times, and it isn't one of the two good frames after a lost one.
-
-**The mirrors.**
-- `set_swing`, `knock` and `set_sensor_covered` each change one thing about the mirror that they name. Between frames they change nothing else. Knocks add up.
-- Both mirrors move on in every frame, lit or dark. Each slips by its period's error, and then halves its lag.
-- A mirror that isn't off pace is back on the beat within seven frames of any knock, and stays there while it's left alone.
-- A lag of up to 500 µs delays each flash by just that much. It changes neither where a flash lands nor whether the mirror has a fault.
-- Apart from that delay, a mirror that's in step has flash times that depend only on its present swing.
-
-**Two columns for each eye.**
-- Building and flashing take turns, so no column is built until all those before it have been flashed. Each is built over the one from two flashes ago, and a sweep allocates no memory.
-- A frame changes nothing in the viewer but those columns, the mirrors and the wait to relock. So no other part of a picture is kept for the next frame. The proof doesn't rule out a further copy of a column during a frame.
-
-**Slow frames.** parts/slow_rules.stet has the first two.
-- However an undisturbed frame is cut into steps, it gives the same pictures and status as a whole one, and leaves the mirrors and the wait to relock the same. A look changes nothing.
-- After any steps and upsets, a frame finishes either lit, with the right pictures, or black in both eyes.
-- A step makes just the flashes whose times the clock has reached.
-- A look shows the two columns that the viewer holds. They're the scene's columns that flashed last and come next, and the next is hidden until 8 µs after the last flash. No column is built until all those before it have flashed.
-- An upset loses a frame exactly when the mirror is left with no table, or its next flash can't be made. Only that mirror is blamed, and the wait to relock starts again. A lost frame keeps its faults. An upset that doesn't lose the frame changes only that mirror and its eye's table.
-- The mirrors move on at the finish, and not before. Then nothing is kept of the frame but the two columns for each eye.
-
-**Refusals and panics.**
-- A frame, whole or slow, is refused exactly when a sprite's depth has no shift, and the viewer is then unchanged. The error from `show` names the first such sprite.
-- No frame begins while a slow one is unfinished.
-- `Art.parse` refuses a text exactly when its rows differ in width, or it has something other than hex digits and dots. The error names a row or a pixel that's at fault.
-- `show`, `start`, `step` and `finish` always end. They and `look` can only panic if they're called out of turn, or in one of three range checks on the results of trigonometry. It's only tested that those checks always pass.
-- `set_swing`, `knock` and `set_sensor_covered` can only panic in two of those range checks, which they reach when they judge a mirror again at a pause.
-
-The last two rules assume that there's enough memory, and that your numbers are in range. Your own code panics if it passes a negative step, a reach outside 0 to 1,000,000,000 or a period outside 1 to 1,000,000,000, or if it asks a picture for a pixel or a column outside its edges.
+`stet prove --list-claims` prints every claim in full.
 
 ## What's only tested
-- Every flash lands on its own column, at least 8 µs after the last, and within the frame's 20,000. test/every_swing.stet tries every period that's in step, with every reach up to 2,000, and the proofs above extend that to every lag, both eyes and every viewer. Wider reaches are sampled, and are all too fast.
-- The sensor's times and the mirror's path follow a sine, and their trigonometry never panics.
-- `mirror_at` is where the mirror points, and a picture so far is the scene up to the last flash.
-- A swing is too fast just where the table of faults says. So a new viewer lights up, and the picture comes back once the mirrors have settled.
-- `Art.draw` keeps the answers of other functions, including one that has state, and asks in the order given above.
+- Every flash lands on its own column, at least 8 µs after the last, and within its frame. test/every_swing.stet tries every period that's in step with every reach up to 2,000, and a proof extends that to every lag that's in step. Wider reaches are sampled, and are all too fast.
+- A swing is too fast just where the table of faults says. So it's only tested that a healthy viewer lights up, and that the picture comes back once the mirrors have settled.
+- The sensor's times and the mirror's path follow a sine, and the three range checks always pass.
+- In a look, `mirror_at` is where the mirror points, and the picture so far is the scene up to the last flash.
+- `Art.draw` asks your function for the pixels in the order given above, and keeps its answers.
 
-The pictures are also compared with a plain version's, on generated scenes with and without marks, generated widths and shifts of marked art, and generated mistreatment of the mirrors. So is all that a look shows, under generated steps and upsets.
+The tests also compare the pictures, and all that a look shows, with plain versions of the viewer, on generated scenes, steps and upsets.
